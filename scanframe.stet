@@ -2,8 +2,10 @@
 
 pub module
 
+import ./layout
 import ./range
 
 must not panic
 
 pub type Millimeters = range.Millimeters
+pub type Rejection = layout.Rejection

@@ -1,0 +1,98 @@
+// Where things are in a frame, and which frames are rejected. Numbers are little-endian.
+//
+//   2 bytes              the number of beams
+//   1 byte               the number of sectors, which is at least 1
+//   2 bytes per sector   the sector's end, which is the number of the first beam after it
+//   2 bytes per beam     the beam's range
+//
+// The first sector starts at beam 0, and each of the others where the one before it ends. Every
+// sector has at least one beam, and the last one ends at the number of beams.
+
+must not panic
+
+// The most that the header's one byte can give.
+pub const max_sectors = 255
+
+// The size of the header's two counts.
+const counts_size = 3
+
+pub type SectorCount = Int where 1 <= it <= max_sectors
+
+// Why a frame was rejected. Sizes are in bytes, and sectors are numbered from 0.
+pub type Rejection =
+  | truncated_header
+  | no_sectors
+  | empty_sector(Int)
+  | wrong_beam_count(in_header: Int, in_sectors: Int)
+  | wrong_size(expected: Int, actual: Int)
+
+Rejection is Shown {
+  fn text(self) -> Text {
+    match self {
+      :truncated_header => "the frame ends inside its header"
+      :no_sectors => "the frame has no sectors"
+      :empty_sector(sector) => "sector {sector} doesn't end after it starts"
+      :wrong_beam_count(in_header, in_sectors) =>
+        "the header's beam count is {in_header}, but its sectors cover {in_sectors}"
+      :wrong_size(expected, actual) =>
+        "the frame has {actual} bytes, but its header implies {expected}"
+    }
+  }
+}
+
+// The format as claims see it. These share nothing with the code below, and give 0 for what's past
+// the end of the frame, so that they have a value for any bytes.
+spec fn byte_at(frame: [u8], at: Int) -> Int { frame.get(at) else 0 }
+spec fn number_at(frame: [u8], at: Int) -> Int { byte_at(frame, at) + 256 * byte_at(frame, at + 1) }
+
+pub spec fn beam_count(frame: [u8]) -> Int { number_at(frame, 0) }
+pub spec fn sector_count(frame: [u8]) -> Int { byte_at(frame, 2) }
+pub spec fn sector_end(frame: [u8], sector: Int) -> Int { number_at(frame, 3 + 2 * sector) }
+
+pub spec fn sector_start(frame: [u8], sector: Int) -> Int {
+  if sector == 0 { 0 } else { sector_end(frame, sector - 1) }
+}
+
+pub spec fn is_well_formed(frame: [u8]) -> Bool {
+  sectors = sector_count(frame)
+  sectors >= 1
+    and frame.size == 3 + 2 * sectors + 2 * beam_count(frame)
+    and sector_end(frame, sectors - 1) == beam_count(frame)
+    and every sector in 0..sectors { sector_start(frame, sector) < sector_end(frame, sector) }
+}
+
+// Checks a frame's header and length, and returns its number of sectors.
+pub inline fn check(frame: [u8]) -> SectorCount fails Rejection {
+  claim succeeds == is_well_formed(frame)
+  claim if succeeds { result == sector_count(frame) }
+
+  if frame.size < counts_size { fail :truncated_header }
+  beams = Int(frame.load_le16(0))
+  sectors = SectorCount.of(frame[2]) else fail :no_sectors
+  if frame.size < header_size(sectors) { fail :truncated_header }
+
+  var covered = 0
+  for sector in 0..sectors {
+    invariant covered == sector_start(frame, sector)
+    invariant every earlier in 0..sector {
+      sector_start(frame, earlier) < sector_end(frame, earlier)
+    }
+
+    end = read_end(frame, sector)
+    if end <= covered { fail :empty_sector(sector) }
+    covered = end
+  }
+
+  if covered != beams { fail :wrong_beam_count(beams, covered) }
+  expected_size = header_size(sectors) + 2 * beams
+  if frame.size != expected_size { fail :wrong_size(expected_size, frame.size) }
+  sectors
+}
+
+inline fn header_size(sectors: SectorCount) -> Size { counts_size + 2 * sectors }
+
+inline fn read_end(frame: [u8], sector: Size) -> Size {
+  require counts_size + 2 * sector + 2 <= frame.size
+
+  frame.load_le16(counts_size + 2 * sector)
+}
