@@ -53,12 +53,24 @@ pub spec fn sector_start(frame: [u8], sector: Int) -> Int {
   if sector == 0 { 0 } else { sector_end(frame, sector - 1) }
 }
 
+// The bits of a beam's range.
+pub spec fn range_of(frame: [u8], beam: Int) -> u16 {
+  u16(number_at(frame, 3 + 2 * sector_count(frame) + 2 * beam))
+}
+
 pub spec fn is_well_formed(frame: [u8]) -> Bool {
   sectors = sector_count(frame)
   sectors >= 1
     and frame.size == 3 + 2 * sectors + 2 * beam_count(frame)
     and sector_end(frame, sectors - 1) == beam_count(frame)
     and every sector in 0..sectors { sector_start(frame, sector) < sector_end(frame, sector) }
+}
+
+proof fn ends_are_in_order(frame: [u8], earlier: Int, later: Int) {
+  require is_well_formed(frame), 0 <= earlier <= later < sector_count(frame)
+  claim sector_end(frame, earlier) <= sector_end(frame, later)
+
+  if earlier < later { ends_are_in_order(frame, earlier, later - 1) }
 }
 
 // Checks a frame's header and length, and returns its number of sectors.
@@ -87,6 +99,20 @@ pub inline fn check(frame: [u8]) -> SectorCount fails Rejection {
   expected_size = header_size(sectors) + 2 * beams
   if frame.size != expected_size { fail :wrong_size(expected_size, frame.size) }
   sectors
+}
+
+// Returns the bytes of one sector's ranges.
+pub inline fn sector_ranges(frame: [u8], sector: Size) -> [u8] {
+  proved require is_well_formed(frame), sector < sector_count(frame)
+
+  spec first = sector_start(frame, sector)
+  claim result.size == 2 * (sector_end(frame, sector) - first)
+  claim every i in 0..result.size / 2 { result.load_le16(2 * i) == range_of(frame, first + i) }
+
+  proof ends_are_in_order(frame, sector, sector_count(frame) - 1)
+  ranges_at = header_size(frame[2])
+  start = if sector == 0 { 0 } else { read_end(frame, sector - 1) }
+  frame[ranges_at + 2 * start..ranges_at + 2 * read_end(frame, sector)]
 }
 
 inline fn header_size(sectors: SectorCount) -> Size { counts_size + 2 * sectors }

@@ -8,7 +8,9 @@ import half { F16 }
 must not panic
 
 // The largest finite range is 65,504 meters.
-pub type Millimeters = u32 where it <= 65_504_000
+pub const farthest = 65_504_000
+
+pub type Millimeters = u32 where it <= farthest
 
 // The bits of infinity. All larger bits are a NaN, or have the sign bit of a dropped beam.
 const first_unusable: u16 = 0x7c00

@@ -1,0 +1,61 @@
+import half { F16 }
+import sim
+import ./frames { frame_of, raw_frame }
+
+fn meters(ranges: [F32]) -> List<u16> { ranges.map(range => F16.from_f32(range).bits()) }
+
+// A sector's distance, from SPEC.md's words and half's floats.
+fn model_distance(sector: [u16]) -> F64 {
+  var least = F64.infinity()
+  for bits in sector {
+    beam = F64(F16.from_bits(bits).to_f32())
+    least = min(least, if beam.is_finite() and beam > 0.0 { beam } else { 0.0 })
+  }
+
+  (least * 1000.0).floor()
+}
+
+fn agrees_with_model(sectors: [List<u16>]) -> Bool {
+  decode(frame_of(sectors)).millimeters().map(distance => F64(distance))
+    == sectors.map(sector => model_distance(sector))
+}
+
+// Unusable ranges are rare here, or nearly every long sector would read zero.
+fn any_range() -> u16 {
+  u16(Sim.below(if Sim.below(100) == 0 { 0x1_0000 } else { 0x7c00 }))
+}
+
+test "the format, worked by hand" {
+  // One sector has a beam of 1 m, and the other has beams of 3 m and 2 m.
+  frame: List<u8> = [3, 0, 2, 1, 0, 3, 0, 0x00, 0x3c, 0x00, 0x42, 0x00, 0x40]
+  expect decode(frame).millimeters() == [1000, 2000]
+}
+
+test "a minimum is rounded toward closer" {
+  // The nearest 16-bit float to 0.1 is 0.09998.
+  expect decode(frame_of([meters([5.0, 0.1, 0.1])])).millimeters() == [99]
+}
+
+test "a NaN, infinite or dropped beam zeroes its own sector, and no other" {
+  unusable = each(F32.nan(), F32.infinity(), -F32.infinity(), -1.0, -0.0)
+  frame = frame_of([meters([4.0, 3.0]), meters([2.0, unusable, 1.0]), meters([65_504.0])])
+  expect decode(frame).millimeters() == [3000, 0, 65_504_000]
+}
+
+test "a bad frame gives no distances" {
+  expect decode([]) fails :truncated_header
+  expect decode(raw_frame(2, [1], meters([1.0, 2.0]))) fails :wrong_beam_count(2, 1)
+  expect decode(raw_frame(2, [2], meters([1.0]))) fails :wrong_size(9, 7)
+}
+
+test "generated frames agree with the model" (first_size: u8, other_sectors: u8) {
+  sizes = [1 + Int(first_size)] + List.filled_by(other_sectors % 8, _ => 1 + Sim.below(40))
+  expect agrees_with_model(sizes.map(size => List.filled_by(size, _ => any_range())))
+}
+
+test "the largest frames agree with the model" {
+  (sectors, size) = each((255, 257), (1, 65_535))
+  expect agrees_with_model(List.filled_by(sectors, sector => {
+    List.filled_by(size, beam => u16(0x3000 + 40 * sector + (beam * 7919 + 13) % 9001))
+  }))
+}
