@@ -7,7 +7,7 @@ import ./layout {
   SectorCount, is_well_formed, max_sectors, range_of, sector_count, sector_end, sector_start,
 }
 import ./nearest
-import ./range { is_no_farther, is_under_a_millimeter_short, is_unusable }
+import ./range { is_no_farther, is_under_a_millimeter_short }
 
 must not panic
 
@@ -18,7 +18,13 @@ pub type Rejection = layout.Rejection
 pub type Distances { sectors: SectorCount, minimums: [Millimeters; max_sectors] }
 
 // Returns each sector's minimum distance, in the frame's order. There's always at least one.
-pub fn Distances.millimeters(self) -> [Millimeters] { @minimums[..@sectors] }
+pub fn Distances.millimeters(self) -> [Millimeters] {
+  claim result.size >= 1
+  claim never allocates
+  claim never frees
+
+  @minimums[..@sectors]
+}
 
 // Checks a frame, and reduces it to the minimum distance in each sector. A sector with a beam
 // that's NaN, infinite or dropped has a distance of zero.
@@ -28,6 +34,11 @@ pub fn decode(frame: [u8]) -> Distances fails Rejection {
   claim if succeeds {
     every sector, distance in result.millimeters() { is_minimum(distance, frame, sector) }
   }
+
+  claim never allocates
+  claim never frees
+  claim never panics
+  claim terminates
 
   var distances = Distances { sectors: layout.check(frame), minimums: [0; max_sectors] }
   for sector in 0..distances.sectors {
