@@ -1,7 +1,7 @@
 // Finds the nearest beam in one sector, from the bytes of its ranges.
 
 import half { F16 }
-import ./range { Millimeters, millimeters }
+import ./range { Millimeters, farthest_key, key_millimeters, key_of, millimeters }
 
 must not panic
 
@@ -32,4 +32,31 @@ pub fn one_at_a_time(ranges: [u8]) -> Millimeters {
   }
 
   nearest
+}
+
+// Decodes two beams from each 32-bit load.
+pub inline fn two_at_a_time(ranges: [u8]) -> Millimeters {
+  require ranges.size >= 2
+
+  claim same as one_at_a_time
+
+  beams = ranges.size / 2
+  var least = farthest_key
+  for pair in 0..beams / 2 {
+    invariant key_millimeters(least) == one_at_a_time.after(2 * pair).nearest
+
+    both = ranges.load_le32(4 * pair)
+    (first, second) = (key_of(u16.wrap(both)), key_of(u16(both >> 16)))
+    proof range.keys_are_in_order(first, second)
+    proof range.keys_are_in_order(least, min(first, second))
+    least = min(least, min(first, second))
+  }
+
+  if beams % 2 == 1 {
+    last = key_of(ranges.load_le16(2 * (beams - 1)))
+    proof range.keys_are_in_order(least, last)
+    least = min(least, last)
+  }
+
+  key_millimeters(least)
 }

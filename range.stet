@@ -55,3 +55,23 @@ pub inline fn millimeters(range: F16) -> Millimeters {
   exponent = Int(bits >> 10)
   (significand * 32_000) >> (30 - exponent)
 }
+
+// A key is a range's bits, shifted so that a smaller key is never a farther distance. The unusable
+// ranges wrap around to the bottom. So the nearest beam has the least key, and only that one has to
+// be converted.
+const zero_key: u16 = 0 -% first_unusable
+pub const farthest_key: u16 = 0xffff
+
+pub inline fn key_of(bits: u16) -> u16 {
+  claim key_millimeters(result) == millimeters(F16.from_bits(bits))
+
+  bits +% zero_key
+}
+
+pub inline fn key_millimeters(key: u16) -> Millimeters {
+  millimeters(F16.from_bits(key.saturating_sub(zero_key)))
+}
+
+pub proof fn keys_are_in_order(a: u16, b: u16) {
+  claim key_millimeters(min(a, b)) == min(key_millimeters(a), key_millimeters(b))
+}

@@ -44,7 +44,7 @@ pub fn decode(frame: [u8]) -> Distances fails Rejection {
   for sector in 0..distances.sectors {
     invariant every done in 0..sector { is_minimum(distances.minimums[done], frame, done) }
 
-    distances.minimums[sector] = nearest.one_at_a_time(layout.sector_ranges(frame, sector))
+    distances.minimums[sector] = nearest.two_at_a_time(layout.sector_ranges(frame, sector))
   }
 
   distances
