@@ -53,10 +53,48 @@ pub inline fn two_at_a_time(ranges: [u8]) -> Millimeters {
   }
 
   if beams % 2 == 1 {
-    last = key_of(ranges.load_le16(2 * (beams - 1)))
+    last = key_at(ranges, beams - 1)
     proof range.keys_are_in_order(least, last)
     least = min(least, last)
   }
 
   key_millimeters(least)
+}
+
+// Decodes a vector of beams at a time, or pairs if the sector is too narrow to fill one.
+pub inline fn many_at_a_time(ranges: [u8]) -> Millimeters {
+  require ranges.size >= 2
+
+  tested claim same as one_at_a_time
+
+  beams = ranges.size / 2
+  if beams >= 16 { return key_millimeters(least_key<16>(ranges)) }
+  if beams >= 8 { return key_millimeters(least_key<8>(ranges)) }
+  two_at_a_time(ranges)
+}
+
+// Starts with the sector's last full vector, so that no beams are left over at the end. That one
+// may overlap another, which doesn't change a minimum.
+inline fn least_key<lanes>(ranges: [u8]) -> u16 {
+  require ranges.size / 2 >= lanes
+
+  last = ranges.size / 2 - lanes
+  var row = [farthest_key; lanes]
+  for lane in 0..lanes { row[lane] = key_at(ranges, last + lane) }
+
+  var at: Size = 0
+  while at < last {
+    for lane in 0..lanes { row[lane] = min(row[lane], key_at(ranges, at + lane)) }
+    at += lanes
+  }
+
+  var least = farthest_key
+  for lane in 0..lanes { least = min(least, row[lane]) }
+  least
+}
+
+inline fn key_at(ranges: [u8], beam: Size) -> u16 {
+  require beam < ranges.size / 2
+
+  key_of(ranges.load_le16(2 * beam))
 }

@@ -21,6 +21,7 @@ test "one near or unusable beam is found wherever it is" {
       ranges = bytes_of(List.filled_by(beams, beam => if beam == at { bits } else { 0x4000 }))
       expect one_at_a_time(ranges) == expected
       expect two_at_a_time(ranges) == expected
+      expect many_at_a_time(ranges) == expected
     }
   }
 }

@@ -28,7 +28,7 @@ pub fn Distances.millimeters(self) -> [Millimeters] {
 
 // Checks a frame, and reduces it to the minimum distance in each sector. A sector with a beam
 // that's NaN, infinite or dropped has a distance of zero.
-pub fn decode(frame: [u8]) -> Distances fails Rejection {
+pub simd fn decode(frame: [u8]) -> Distances fails Rejection {
   claim succeeds == is_well_formed(frame)
   claim if succeeds { result.millimeters().size == sector_count(frame) }
   claim if succeeds {
@@ -44,7 +44,7 @@ pub fn decode(frame: [u8]) -> Distances fails Rejection {
   for sector in 0..distances.sectors {
     invariant every done in 0..sector { is_minimum(distances.minimums[done], frame, done) }
 
-    distances.minimums[sector] = nearest.two_at_a_time(layout.sector_ranges(frame, sector))
+    distances.minimums[sector] = nearest.many_at_a_time(layout.sector_ranges(frame, sector))
   }
 
   distances
