@@ -65,7 +65,7 @@ pub inline fn two_at_a_time(ranges: [u8]) -> Millimeters {
 pub inline fn many_at_a_time(ranges: [u8]) -> Millimeters {
   require ranges.size >= 2
 
-  tested claim same as one_at_a_time
+  claim same as one_at_a_time
 
   beams = ranges.size / 2
   if beams >= 16 { return key_millimeters(least_key<16>(ranges)) }
@@ -78,12 +78,22 @@ pub inline fn many_at_a_time(ranges: [u8]) -> Millimeters {
 inline fn least_key<lanes>(ranges: [u8]) -> u16 {
   require ranges.size / 2 >= lanes
 
+  claim every beam in 0..ranges.size / 2 { result <= key_at(ranges, beam) }
+  claim has_key(ranges, result)
+
   last = ranges.size / 2 - lanes
   var row = [farthest_key; lanes]
   for lane in 0..lanes { row[lane] = key_at(ranges, last + lane) }
 
   var at: Size = 0
   while at < last {
+    invariant at % lanes == 0 and at < last + lanes
+    invariant every lane in 0..lanes {
+      has_key(ranges, row[lane]) and row[lane] <= key_at(ranges, last + lane)
+    }
+
+    invariant every beam in 0..at { row[beam % lanes] <= key_at(ranges, beam) }
+
     for lane in 0..lanes { row[lane] = min(row[lane], key_at(ranges, at + lane)) }
     at += lanes
   }
@@ -91,6 +101,10 @@ inline fn least_key<lanes>(ranges: [u8]) -> u16 {
   var least = farthest_key
   for lane in 0..lanes { least = min(least, row[lane]) }
   least
+}
+
+spec fn has_key(ranges: [u8], key: u16) -> Bool {
+  any beam in 0..ranges.size / 2 { key == key_at(ranges, beam) }
 }
 
 inline fn key_at(ranges: [u8], beam: Size) -> u16 {
