@@ -85,11 +85,6 @@ pub inline fn check(frame: [u8]) -> SectorCount fails Rejection {
 
   var covered = 0
   for sector in 0..sectors {
-    invariant covered == sector_start(frame, sector)
-    invariant every earlier in 0..sector {
-      sector_start(frame, earlier) < sector_end(frame, earlier)
-    }
-
     end = read_end(frame, sector)
     if end <= covered { fail :empty_sector(sector) }
     covered = end

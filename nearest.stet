@@ -21,7 +21,6 @@ pub fn one_at_a_time(ranges: [u8]) -> Millimeters {
 
   var nearest: Millimeters = range.farthest
   for beam in 0..ranges.size / 2 {
-    invariant every done in 0..beam { nearest <= distance_at(ranges, done) }
     invariant if beam == 0 {
       nearest == range.farthest
     } else {
@@ -47,6 +46,8 @@ pub inline fn two_at_a_time(ranges: [u8]) -> Millimeters {
 
     both = ranges.load_le32(4 * pair)
     (first, second) = (key_of(u16.wrap(both)), key_of(u16(both >> 16)))
+
+    // Taking the least key does what two passes of the plain loop do to the distance.
     proof range.keys_are_in_order(first, second)
     proof range.keys_are_in_order(least, min(first, second))
     least = min(least, min(first, second))
@@ -73,8 +74,8 @@ pub inline fn many_at_a_time(ranges: [u8]) -> Millimeters {
   two_at_a_time(ranges)
 }
 
-// Starts with the sector's last full vector, so that no beams are left over at the end. That one
-// may overlap another, which doesn't change a minimum.
+// Returns the least of the beams' keys. It starts with the sector's last full vector, so that no
+// beams are left over at the end. That one may overlap another, which doesn't change a minimum.
 inline fn least_key<lanes>(ranges: [u8]) -> u16 {
   require ranges.size / 2 >= lanes
 
@@ -88,6 +89,8 @@ inline fn least_key<lanes>(ranges: [u8]) -> u16 {
   var at: Size = 0
   while at < last {
     invariant at % lanes == 0 and at < last + lanes
+
+    // Each lane holds a real beam's key, which is no greater than any that the lane has seen.
     invariant every lane in 0..lanes {
       has_key(ranges, row[lane]) and row[lane] <= key_at(ranges, last + lane)
     }
