@@ -1,2 +1,71 @@
 # scanframe
-Decodes a safety scanner's frames of 16-bit float ranges into the minimum distance in each sector.
+Decodes a safety scanner's frames of 16-bit float ranges into the minimum distance in each sector,
+in whole millimeters. It always rounds toward closer, and a beam that's NaN, infinite or dropped
+counts as zero. It never touches the heap, so it can run in a control loop.
+
+## Using it
+Add this folder to your project with `stet add DIR robot/scanframe`.
+
+```stet
+import robot/scanframe
+
+fn may_drive(frame: [u8]) -> Bool {
+  // A rejected frame says nothing about what's out there, so the robot has to stop.
+  distances = scanframe.decode(frame) catch _ { return false }
+  distances.millimeters().all(distance => distance >= 500)
+}
+
+// Two sectors. One has a beam of 1 m, and the other has beams of 3 m and 2 m.
+const sample: List<u8> = [3, 0, 2, 1, 0, 3, 0, 0x00, 0x3c, 0x00, 0x42, 0x00, 0x40]
+
+expect scanframe.decode(sample).millimeters() == [1000, 2000]
+expect may_drive(sample) and not may_drive(sample[..12])
+```
+
+`decode` returns a `Distances`, or fails with a `Rejection` that says what was wrong. A `Distances`
+is a plain value of about 1 KB, which you can keep after the frame's buffer is reused. It has no
+timestamp, so a controller that keeps one has to drop it when a frame is rejected or late.
+
+examples/robot.stet is a small controller that picks a speed from each frame:
+
+    stet build examples/robot.stet -o tmp/robot && tmp/robot
+
+## The frame
+Numbers are little-endian, and there's no padding or checksum.
+
+| Bytes | Field |
+|-|-|
+| 2 | The number of beams |
+| 1 | The number of sectors |
+| 2 per sector | The sector's end, which is the number of the first beam after it |
+| 2 per beam | The range in meters, as an IEEE 754 half-precision float. The sign bit marks a dropped beam |
+
+The first sector starts at beam 0, and each of the others where the one before it ends. A frame is
+well formed if it has at least one sector, every sector has at least one beam, the last sector ends
+at the number of beams, and its length is exactly what the table gives.
+
+## What's proved
+For any bytes that `decode` is given:
+- It accepts every well-formed frame, with one distance for each sector, and rejects all others.
+- A sector's distance is no greater than the exact range of any of its beams, and is less than a
+  millimeter short of the nearest. A NaN, infinite or dropped beam makes it zero.
+- No beam is left out: whatever a beam sees, some sector reports something at least as close.
+- Decoding two beams at a time gives the same minimum as decoding one at a time. So does decoding 8
+  or 16 at a time, which is what it does in sectors that are wide enough.
+- It never panics or loops forever, and never allocates or frees. The compiler checks the heap part
+  for this package's own code, and not for JavaScript. To cover your control loop too, put
+  `claim never allocates` and `claim never frees` on it. Printing a `Rejection` does allocate.
+
+## What's only tested
+- The proofs work out a range's value from its bits by their own formula. That it agrees with
+  `half`'s floats, to the millimeter, is tested on all 65,536 bit patterns.
+- Which `Rejection` a bad frame gets, and its text.
+
+## Speed
+On one core of a 2.1 GHz Xeon with AVX2, from bench/speed.stet:
+
+| Sectors | Beams in each | Time for a frame |
+|-:|-:|-:|
+| 12 | 90 | 82 ns |
+| 200 | 7 | 1.3 µs |
+| 255 | 257 (the largest frame) | 3.1 µs |
