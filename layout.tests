@@ -35,6 +35,30 @@ test "a frame of any other length is rejected" {
   }
 }
 
+test "of several faults, the first is named" {
+  // These have no ranges, so each has the wrong length as well. Each line mends the fault that the
+  // one above names, and keeps the rest.
+  expect check(raw_frame(9, [0, 0, 0], [])[..8]) fails :truncated_header
+  expect check(raw_frame(9, [0, 0, 0], [])) fails :empty_sector(0)
+  expect check(raw_frame(9, [1, 0, 0], [])) fails :empty_sector(1)
+  expect check(raw_frame(9, [1, 2, 0], [])) fails :empty_sector(2)
+  expect check(raw_frame(9, [1, 2, 4], [])) fails :wrong_beam_count(9, 4)
+  expect check(raw_frame(4, [1, 2, 4], [])) fails :wrong_size(17, 9)
+
+  expect check(raw_frame(9, [], [])[..2]) fails :truncated_header
+  expect check(raw_frame(9, [], [])) fails :no_sectors
+}
+
+test "a rejection's numbers are exact in the largest header" {
+  var ends = List.filled_by(255, i => 257 * (i + 1))
+  expect check(raw_frame(65_535, ends, [])[..512]) fails :truncated_header
+  expect check(raw_frame(65_534, ends, [])) fails :wrong_beam_count(65_534, 65_535)
+  expect check(raw_frame(65_535, ends, [])) fails :wrong_size(131_583, 513)
+
+  ends[254] = ends[253]
+  expect check(raw_frame(65_535, ends, [])) fails :empty_sector(254)
+}
+
 test "a rejection says what was wrong" {
   expect "{Rejection.truncated_header}" == "the frame ends inside its header"
   expect "{Rejection.no_sectors}" == "the frame has no sectors"

@@ -48,6 +48,48 @@ test "a bad frame gives no distances" {
   expect decode(raw_frame(2, [2], meters([1.0]))) fails :wrong_size(9, 7)
 }
 
+// What's wrong with a frame that has these fields and this many bytes, in the order of NOTES.md.
+fn model_faults(beam_count: Int, ends: [Int], size: Int) -> List<Rejection> {
+  var faults = List<Rejection>(), start = 0
+  header_size = 3 + 2 * ends.size
+  if size < header_size { faults.push(:truncated_header) }
+  if ends.is_empty() { faults.push(:no_sectors) }
+  for sector, end in ends {
+    if end <= start { faults.push(:empty_sector(sector)) }
+    start = end
+  }
+
+  if start != beam_count { faults.push(:wrong_beam_count(beam_count, start)) }
+  full_size = header_size + 2 * beam_count
+  if size != full_size { faults.push(:wrong_size(full_size, size)) }
+  faults
+}
+
+test "every small header, at every length, is accepted or rejected for its first fault" {
+  for beam_count in 0..4 {
+    for sectors in 0..4 {
+      // Each pair of bits is one sector's end.
+      for choice in 0..1 << (2 * sectors) {
+        ends = List.filled_by(sectors, sector => (choice >> (2 * sector)) & 3)
+        padded = raw_frame(beam_count, ends, meters([1.0, 1.0, 1.0, 1.0]))
+        for size in 0..=padded.size {
+          if model_faults(beam_count, ends, size).first() is some(fault) {
+            expect decode(padded[..size]) fails rejection and rejection == fault
+          } else {
+            expect decode(padded[..size]).millimeters() == List.filled(sectors, 1000)
+          }
+        }
+      }
+    }
+  }
+}
+
+test "an overlong frame is rejected, even if its length is right in the low 16 bits" {
+  extra = each(65_536, 1 << 20)
+  frame = frame_of([meters([1.0])]) + List.filled(extra, u8(0))
+  expect decode(frame) fails :wrong_size(7, actual) and actual == 7 + extra
+}
+
 test "generated frames agree with the model" (first_size: u8, other_sectors: u8) {
   sizes = [1 + Int(first_size)] + List.filled_by(other_sectors % 8, _ => 1 + Sim.below(40))
   expect agrees_with_model(sizes.map(size => List.filled_by(size, _ => any_range())))
