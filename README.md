@@ -47,6 +47,9 @@ at the number of beams, and its length is exactly what the table gives.
 ## What's proved
 For any bytes that `decode` is given:
 - It accepts every well-formed frame, with one distance for each sector, and rejects all others.
+- A `Rejection` names a fault that the frame really has, with the right numbers. If there are
+  several, it names the first of these: the header's size, its sectors in order, its beam count,
+  and the frame's length.
 - A sector's distance is no greater than the exact range of any of its beams, and is less than a
   millimeter short of the nearest. A NaN, infinite or dropped beam makes it zero.
 - No beam is left out: whatever a beam sees, some sector reports something at least as close.
@@ -59,7 +62,7 @@ For any bytes that `decode` is given:
 ## What's only tested
 - The proofs work out a range's value from its bits by their own formula. That it agrees with
   `half`'s floats, to the millimeter, is tested on all 65,536 bit patterns.
-- Which `Rejection` a bad frame gets, and its text.
+- The text that a `Rejection` prints.
 
 ## Speed
 On one core of a 2.1 GHz Xeon with AVX2, from bench/speed.stet:

@@ -66,6 +66,36 @@ pub spec fn is_well_formed(frame: [u8]) -> Bool {
     and every sector in 0..sectors { sector_start(frame, sector) < sector_end(frame, sector) }
 }
 
+// Whether a rejection names a fault that the frame has, with the right numbers, and the frame has
+// none that's checked earlier. The order is the header's size, its sectors from the first, its beam
+// count, and the frame's length.
+pub spec fn is_first_fault(rejection: Rejection, frame: [u8]) -> Bool {
+  (beams, sectors) = (beam_count(frame), sector_count(frame))
+  covered = sector_end(frame, sectors - 1)
+  has_header = frame.size >= 3 + 2 * sectors
+  has_good_sectors = has_header and sectors >= 1 and none_is_empty_before(frame, sectors)
+
+  match rejection {
+    :truncated_header => not has_header
+    :no_sectors => has_header and sectors == 0
+    :empty_sector(sector) => has_header
+      and 0 <= sector < sectors
+      and none_is_empty_before(frame, sector)
+      and sector_end(frame, sector) <= sector_start(frame, sector)
+    :wrong_beam_count(in_header, in_sectors) =>
+      has_good_sectors and covered != beams and in_header == beams and in_sectors == covered
+    :wrong_size(expected, actual) => has_good_sectors
+      and covered == beams
+      and expected != actual
+      and expected == 3 + 2 * sectors + 2 * beams
+      and actual == frame.size
+  }
+}
+
+spec fn none_is_empty_before(frame: [u8], sector: Int) -> Bool {
+  every earlier in 0..sector { sector_start(frame, earlier) < sector_end(frame, earlier) }
+}
+
 proof fn ends_are_in_order(frame: [u8], earlier: Int, later: Int) {
   require is_well_formed(frame), 0 <= earlier <= later < sector_count(frame)
   claim sector_end(frame, earlier) <= sector_end(frame, later)
@@ -77,6 +107,7 @@ proof fn ends_are_in_order(frame: [u8], earlier: Int, later: Int) {
 pub inline fn check(frame: [u8]) -> SectorCount fails Rejection {
   claim succeeds == is_well_formed(frame)
   claim if succeeds { result == sector_count(frame) }
+  claim if fails rejection { is_first_fault(rejection, frame) }
 
   if frame.size < counts_size { fail :truncated_header }
   beams = Int(frame.load_le16(0))

@@ -35,6 +35,8 @@ pub simd fn decode(frame: [u8]) -> Distances fails Rejection {
     every sector, distance in result.millimeters() { is_minimum(distance, frame, sector) }
   }
 
+  claim if fails rejection { layout.is_first_fault(rejection, frame) }
+
   claim never allocates
   claim never frees
   claim never panics
