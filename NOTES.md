@@ -21,7 +21,8 @@ SPEC.md invents the scanner but doesn't give its frame, so these were decided he
 4. A frame with an inconsistent header or the wrong length gives no distances at all, and no beam of
    an accepted frame is left out of the sectors.
 5. Decoding two or more beams at a time gives the same distances as decoding one at a time.
-6. Decoding never holds up the control loop: it doesn't allocate, free, panic or loop forever.
+6. Decoding never holds up the control loop: it doesn't allocate, free, panic or loop forever, and
+   its work grows no faster than the number of beams and sectors.
 
 ## Other rules
 - If a frame has several faults, the rejection names one. The header's size is checked first, then

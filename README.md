@@ -55,8 +55,11 @@ For any bytes that `decode` is given:
 - No beam is left out: whatever a beam sees, some sector reports something at least as close.
 - Decoding two beams at a time gives the same minimum as decoding one at a time. So does decoding 8
   or 16 at a time, which is what it does in sectors that are wide enough.
-- It never panics or loops forever, and never allocates or frees. The compiler checks the heap part
-  for this package's own code, and not for JavaScript. To cover your control loop too, put
+- It never panics or loops forever, and nor does reading the distances. It takes at most 3 steps for
+  each beam that the header gives, 2 for each sector, and 40 more, however long the input is. A step
+  is about one pass of a loop, so that limits the work, and isn't a promise about time.
+- Neither decoding nor reading the distances allocates or frees. The compiler checks that for this
+  package's own code, and not for JavaScript. To cover your control loop too, put
   `claim never allocates` and `claim never frees` on it. Printing a `Rejection` does allocate.
 
 ## What's only tested
