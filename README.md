@@ -52,6 +52,8 @@ For any bytes that `decode` is given:
   and the frame's length.
 - A sector's distance is no greater than the exact range of any of its beams, and is less than a
   millimeter short of the nearest. A NaN, infinite or dropped beam makes it zero.
+- So for any limit in whole millimeters, a sector's distance reaches it exactly when all of that
+  sector's beams do. Neither rounding nor another sector's beams can change that answer.
 - No beam is left out: whatever a beam sees, some sector reports something at least as close.
 - Decoding two beams at a time gives the same minimum as decoding one at a time. So does decoding 8
   or 16 at a time, which is what it does in sectors that are wide enough.
