@@ -101,3 +101,29 @@ test "the largest frames agree with the model" {
     List.filled_by(size, beam => u16(0x3000 + 40 * sector + (beam * 7919 + 13) % 9001))
   }))
 }
+
+// The next two repeat what's proved, for test/optimized.sh to run on real vector instructions.
+
+test "each of the 65,536 ranges is decoded, alone, in a pair and in both sizes of vector" {
+  size = each(1, 2, 8, 16)
+  for first in 0..65_536 by 128 {
+    expect agrees_with_model(List.filled_by(128, sector => {
+      List.filled_by(size, beam => u16(if beam == sector % size { first + sector } else { 0x7bff }))
+    }))
+  }
+}
+
+test "a beam counts in its own sector and no other, at any width and at an odd address" {
+  (bits, expected) = each((u16(0x3c00), u32(1000)), (u16(0x7e00), u32(0)))
+  for size in 1..=50 {
+    for at in 0..3 * size {
+      ranges = List.filled_by(3 * size, beam => if beam == at { bits } else { 0x4000 })
+      frame = raw_frame(3 * size, [size, 2 * size, 3 * size], ranges)
+      distances = List.filled_by(3, sector => if sector == at / size { expected } else { 2000 })
+      expect decode(frame).millimeters() == distances
+
+      shifted = concat([[0], frame])
+      expect decode(shifted[1..]).millimeters() == distances
+    }
+  }
+}

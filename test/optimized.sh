@@ -1,0 +1,6 @@
+#!/bin/sh
+# Tests are built without vector instructions, so they don't run the machine code that a robot does.
+# This runs decode's tests again, optimized, on this processor's vectors.
+set -eu
+
+stet test --optimized scanframe.tests
