@@ -10,6 +10,9 @@ Add this folder to your project with `stet add DIR robot/scanframe`.
 import robot/scanframe
 
 fn may_drive(frame: [u8]) -> Bool {
+  claim never allocates
+  claim never frees
+
   // A rejected frame says nothing about what's out there, so the robot has to stop.
   distances = scanframe.decode(frame) catch _ { return false }
   distances.millimeters().all(distance => distance >= 500)
@@ -62,7 +65,8 @@ For any bytes that `decode` is given:
   is about one pass of a loop, so that limits the work, and isn't a promise about time.
 - Neither decoding nor reading the distances allocates or frees. The compiler checks that for this
   package's own code, and not for JavaScript. To cover your control loop too, put
-  `claim never allocates` and `claim never frees` on it. Printing a `Rejection` does allocate.
+  `claim never allocates` and `claim never frees` on it, as the example above does, which
+  test/importer.sh checks in a project of its own. Printing a `Rejection` does allocate.
 
 ## What's only tested
 - The proofs work out a range's value from its bits by their own formula. That it agrees with
