@@ -72,6 +72,7 @@ For any bytes that `decode` is given:
 - The proofs work out a range's value from its bits by their own formula. That it agrees with
   `half`'s floats, to the millimeter, is tested on all 65,536 bit patterns.
 - The text that a `Rejection` prints.
+- That the demo controller picks the right speed, and stops for a blind beam or a rejected frame.
 - The proofs are about the source. test/optimized.sh tests the optimized machine code, on every bit
   pattern and on the largest frames, but only for the processor that it's run on.
 
