@@ -68,6 +68,10 @@ For any bytes that `decode` is given:
   `claim never allocates` and `claim never frees` on it, as the example above does, which
   test/importer.sh checks in a project of its own. Printing a `Rejection` does allocate.
 
+The proofs start at the bytes and end at `millimeters()`. A damaged range or an old frame decodes
+like any other, and what a controller does with the distances isn't covered. They assume the claims
+of Stet's standard library, and its way of counting steps. None rests on a check at run time.
+
 ## What's only tested
 - The proofs work out a range's value from its bits by their own formula. That it agrees with
   `half`'s floats, to the millimeter, is tested on all 65,536 bit patterns.
