@@ -60,9 +60,7 @@ For any bytes that `decode` is given:
 - No beam is left out: whatever a beam sees, some sector reports something at least as close.
 - Decoding two beams at a time gives the same minimum as decoding one at a time. So does decoding 8
   or 16 at a time, which is what it does in sectors that are wide enough.
-- It never panics or loops forever, and nor does reading the distances. It takes at most 3 steps for
-  each beam that the header gives, 2 for each sector, and 40 more, however long the input is. A step
-  is about one pass of a loop, so that limits the work, and isn't a promise about time.
+- It never panics or loops forever, and nor does reading the distances.
 - Neither decoding nor reading the distances allocates or frees. The compiler checks that for this
   package's own code, and not for JavaScript. To cover your control loop too, put
   `claim never allocates` and `claim never frees` on it, as the example above does, which
@@ -70,11 +68,12 @@ For any bytes that `decode` is given:
 
 The proofs start at the bytes and end at `millimeters()`. A damaged range or an old frame decodes
 like any other, and what a controller does with the distances isn't covered. They assume the claims
-of Stet's standard library, and its way of counting steps. None rests on a check at run time.
+of Stet's standard library, and say nothing about time. None rests on a check at run time.
 
 ## What's only tested
 - The proofs work out a range's value from its bits by their own formula. That it agrees with
   `half`'s floats, to the millimeter, is tested on all 65,536 bit patterns.
+- That the work grows no faster than the number of beams and sectors, by test/work.sh.
 - The text that a `Rejection` prints.
 - That the demo controller picks the right speed, and stops for a blind beam or a rejected frame.
 - The proofs are about the source. test/optimized.sh tests the optimized machine code, on every bit

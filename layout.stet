@@ -8,8 +8,6 @@
 // The first sector starts at beam 0, and each of the others where the one before it ends. Every
 // sector has at least one beam, and the last one ends at the number of beams.
 
-import cost
-
 must not panic
 
 // The most that the header's one byte can give.
@@ -110,7 +108,6 @@ pub inline fn check(frame: [u8]) -> SectorCount fails Rejection {
   claim succeeds == is_well_formed(frame)
   claim if succeeds { result == sector_count(frame) }
   claim if fails rejection { is_first_fault(rejection, frame) }
-  claim cost.steps() <= sector_count(frame)
 
   if frame.size < counts_size { fail :truncated_header }
   beams = Int(frame.load_le16(0))

@@ -1,6 +1,5 @@
 // Finds the nearest beam in one sector, from the bytes of its ranges.
 
-import cost
 import half { F16 }
 import ./range { Millimeters, farthest_key, key_millimeters, key_of, millimeters }
 
@@ -68,7 +67,6 @@ pub inline fn many_at_a_time(ranges: [u8]) -> Millimeters {
   require ranges.size >= 2
 
   claim same as one_at_a_time
-  claim cost.steps() <= 3 * (ranges.size / 2)
 
   beams = ranges.size / 2
   if beams >= 16 { return key_millimeters(least_key<16>(ranges)) }

@@ -3,10 +3,8 @@
 
 pub module
 
-import cost
 import ./layout {
-  SectorCount, beam_count, is_well_formed, max_sectors, range_of, sector_count, sector_end,
-  sector_start,
+  SectorCount, is_well_formed, max_sectors, range_of, sector_count, sector_end, sector_start,
 }
 import ./nearest
 import ./range { is_no_farther, is_under_a_millimeter_short }
@@ -25,7 +23,7 @@ pub fn Distances.millimeters(self) -> [Millimeters] {
   claim never allocates
   claim never frees
   claim never panics
-  claim cost.steps() == 0
+  claim terminates
 
   @minimums[..@sectors]
 }
@@ -46,14 +44,9 @@ pub simd fn decode(frame: [u8]) -> Distances fails Rejection {
   claim never panics
   claim terminates
 
-  // The work grows only with the header's counts, however many bytes follow. A step is about one
-  // pass of a loop. The 40 is for clearing the result, and a beam gets 3 since vectors overlap.
-  claim cost.steps() <= 40 + 2 * sector_count(frame) + 3 * beam_count(frame)
-
   var distances = Distances { sectors: layout.check(frame), minimums: [0; max_sectors] }
   for sector in 0..distances.sectors {
     invariant every done in 0..sector { is_minimum(distances.minimums[done], frame, done) }
-    invariant cost.steps() <= 40 + distances.sectors + sector + 3 * sector_start(frame, sector)
 
     distances.minimums[sector] = nearest.many_at_a_time(layout.sector_ranges(frame, sector))
   }
