@@ -20,9 +20,15 @@ fn agrees_with_model(sectors: [List<u16>]) -> Bool {
     == sectors.map(sector => model_distance(sector))
 }
 
-// Unusable ranges are rare here, or nearly every long sector would read zero.
-fn any_range() -> u16 {
-  u16(Sim.below(if Sim.below(100) == 0 { 0x1_0000 } else { 0x7c00 }))
+// A sixth of all finite ranges are under a millimeter, so nearly any long sector of them would read
+// zero. These start from a bound of the sector's own, and only about one sector in 8 has beams that
+// are drawn from all the bit patterns.
+fn any_sector(size: Size) -> List<u16> {
+  bound = Sim.below(0x7c00)
+  List.filled_by(size, _ => {
+    if Sim.below(8 * size) == 0 { return u16(Sim.below(0x1_0000)) }
+    u16(bound + Sim.below(0x7c00 - bound))
+  })
 }
 
 test "the format, worked by hand" {
@@ -92,7 +98,7 @@ test "an overlong frame is rejected, even if its length is right in the low 16 b
 
 test "generated frames agree with the model" (first_size: u8, other_sectors: u8) {
   sizes = [1 + Int(first_size)] + List.filled_by(other_sectors % 8, _ => 1 + Sim.below(40))
-  expect agrees_with_model(sizes.map(size => List.filled_by(size, _ => any_range())))
+  expect agrees_with_model(sizes.map(size => any_sector(size)))
 }
 
 test "the largest frames agree with the model" {
