@@ -75,6 +75,7 @@ of Stet's standard library, and say nothing about time. None rests on a check at
   `half`'s floats, to the millimeter, is tested on all 65,536 bit patterns.
 - That the work grows no faster than the number of beams and sectors. test/work.sh tries frames of
   several shapes, with several patterns of ranges and with each kind of fault.
+- That a `Distances` can be kept after the frame's buffer is reused.
 - The text that a `Rejection` prints.
 - That the demo controller picks the right speed, and stops for a blind beam or a rejected frame.
 - The proofs are about the source. test/optimized.sh tests the optimized machine code, on every bit

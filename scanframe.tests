@@ -54,6 +54,17 @@ test "a bad frame gives no distances" {
   expect decode(raw_frame(2, [2], meters([1.0]))) fails :wrong_size(9, 7)
 }
 
+// This only compiles for a value that neither owns nor borrows memory.
+fn keep<T: Plain>(take value: T) -> T { value }
+
+test "distances can be kept after the frame's buffer is reused" {
+  var buffer = frame_of([meters([1.0]), meters([2.0])])
+  kept = keep(decode(buffer))
+  buffer.copy_from(frame_of([meters([3.0]), meters([4.0])]))
+  expect decode(buffer).millimeters() == [3000, 4000]
+  expect kept.millimeters() == [1000, 2000]
+}
+
 // What's wrong with a frame that has these fields and this many bytes, in the order of NOTES.md.
 fn model_faults(beam_count: Int, ends: [Int], size: Int) -> List<Rejection> {
   var faults = List<Rejection>(), start = 0
