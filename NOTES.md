@@ -9,8 +9,17 @@ SPEC.md invents the scanner but doesn't give its frame, so these were decided he
 - **What are the units?** Ranges arrive in meters, and distances are reported in whole millimeters.
 - **Is a frame with no sectors, or a sector with no beams, inconsistent?** Yes. Neither has a
   minimum, and a controller could mistake "nothing reported" for "nothing there".
-- **Should a frame have a checksum or a sequence number?** SPEC.md names neither, so it has none. A
-  range that's damaged on the way, or a frame that's old, isn't noticed. That's left to the link.
+- **Should a frame have a checksum or a sequence number?** SPEC.md names neither, so it has none,
+  and noticing a damaged or old frame is left to the link. One flipped bit in a range can turn
+  0.25 m into 16 km. One in a sector's end can leave the header consistent, so that an obstacle is
+  reported in the next sector while its own reads clear.
+- **Can the sectors change from one frame to the next?** Here each frame's own header decides, and
+  a `Distances` doesn't say where its sectors end. So a controller that takes sector 1 to be "ahead"
+  can't tell from it that a boundary has moved. If the layout is fixed, `decode` could be given it,
+  and reject any other.
+- **Does the scanner round its ranges toward closer?** Each range is taken as exact. If the scanner
+  rounds to the nearest 16-bit float, as the demo's does, a wall at 499.9 mm arrives as 500 mm, and
+  a range can be up to 1 part in 2,048 too far. The alternative is to take that off every range.
 
 ## Rules that must always hold
 1. The robot is never told that it has more room than it has. A sector's distance is no greater

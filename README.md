@@ -66,9 +66,11 @@ For any bytes that `decode` is given:
   `claim never allocates` and `claim never frees` on it, as the example above does, which
   test/importer.sh checks in a project of its own. Printing a `Rejection` does allocate.
 
-The proofs start at the bytes and end at `millimeters()`. A damaged range or an old frame decodes
-like any other, and what a controller does with the distances isn't covered. They assume the claims
-of Stet's standard library, and say nothing about time. None rests on a check at run time.
+The proofs start at the bytes and end at `millimeters()`. They take each range as exact, so any
+rounding in the scanner isn't covered, and nor is what a controller does with the distances. An old
+frame decodes like any other. So does one with a damaged range, or with a damaged sector end that
+leaves it well formed. The proofs assume the claims of Stet's standard library, and say nothing
+about time. None rests on a check at run time.
 
 ## What's only tested
 - The proofs work out a range's value from its bits by their own formula. That it agrees with
