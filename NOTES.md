@@ -1,25 +1,7 @@
 # Notes
 
 ## Open questions
-SPEC.md invents the scanner but doesn't give its frame, so these were decided here.
-
-- **How is a dropped beam marked?** By the sign bit of its range. So every negative range, and -0,
-  is a dropped beam and counts as zero. A beam that's missing from the frame altogether makes the
-  length wrong, and the frame is rejected.
-- **What are the units?** Ranges arrive in meters, and distances are reported in whole millimeters.
-- **Is a frame with no sectors, or a sector with no beams, inconsistent?** Yes. Neither has a
-  minimum, and a controller could mistake "nothing reported" for "nothing there".
-- **Should a frame have a checksum or a sequence number?** SPEC.md names neither, so it has none,
-  and noticing a damaged or old frame is left to the link. One flipped bit in a range can turn
-  0.25 m into 16 km. One in a sector's end can leave the header consistent, so that an obstacle is
-  reported in the next sector while its own reads clear.
-- **Can the sectors change from one frame to the next?** Here each frame's own header decides, and
-  a `Distances` doesn't say where its sectors end. So a controller that takes sector 1 to be "ahead"
-  can't tell from it that a boundary has moved. If the layout is fixed, `decode` could be given it,
-  and reject any other.
-- **Does the scanner round its ranges toward closer?** Each range is taken as exact. If the scanner
-  rounds to the nearest 16-bit float, as the demo's does, a wall at 499.9 mm arrives as 500 mm, and
-  a range can be up to 1 part in 2,048 too far. The alternative is to take that off every range.
+None.
 
 ## Rules that must always hold
 1. The robot is never told that it has more room than it has. A sector's distance is no greater
@@ -32,7 +14,36 @@ SPEC.md invents the scanner but doesn't give its frame, so these were decided he
 5. Decoding two or more beams at a time gives the same distances as decoding one at a time.
 6. Decoding never holds up the control loop: it doesn't allocate, free, panic or loop forever, and
    its work grows no faster than the number of beams and sectors.
+7. A monitor's verdict is never looser than the latest frame's beams allow, and is stop unless that
+   frame is fresh, well formed and of the expected layout.
+8. As time runs forward, the verdict eases when the last *count* frames, with no late gap, all allow
+   it by the margin, and never sooner.
+9. Whatever the bytes, times and setup, giving a monitor a frame and asking for its verdict never
+   allocate, free or crash, and their work doesn't grow with the count.
 
 ## Other rules
 - If a frame has several faults, the rejection names one. The header's size is checked first, then
   its sectors in order, then its beam count, and last the frame's length.
+- Every negative range, and -0, has the sign bit, so it's a dropped beam.
+- Ranges are taken as exact. Noticing a damaged or replayed frame is the link's job.
+- Plain decoding accepts any layout of sectors. Only a monitor expects one.
+- A monitor's setup is refused if no well-formed frame has its ends, its limits don't match the
+  sectors in number, a stop limit is under 1, a slow limit is under its stop limit, the margin is
+  negative, or the count or timeout is under 1.
+- If a setup has several faults, the refusal names one. The ends are checked first, then the number
+  of stop limits and of slow limits, each sector's two limits in order, the margin, the count, and
+  last the timeout.
+- A time can be any Int, and nothing but the ends has an upper limit. So a limit that no range can
+  reach, with or without the margin, is accepted, and the verdict never eases past it.
+- A frame calls for stop if any sector is under its stop limit, else slow if any is under its slow
+  limit, else go. Its cautious call is the same, with the margin added to every limit.
+- Both calls are stop if the frame is rejected, has other ends, or is timed no later than the frame
+  before it. Later times are still measured from such a frame.
+- A call stricter than the verdict becomes the verdict at once. Otherwise the verdict eases to the
+  strictest cautious call of the last *count* frames, if there are that many and it's looser.
+- The verdict starts as stop, and is stop when asked for more than the timeout after the latest
+  frame, or before it. Asking changes nothing.
+- A frame that comes more than the timeout after the one before finds the monitor as new.
+- Stop and slow give the first reason that applies: no frame yet, late, clock, rejected, other
+  layout, the lowest sector that calls for this verdict (blind, or else near), and holding.
+- The demo's scanner rounds each range toward closer.
