@@ -26,8 +26,16 @@ fn scan(ranges: [F32; 6]) -> List<u8> {
   frame.put_le16(6)
   frame.push(3)
   for end in [u16(2), 4, 6] { frame.put_le16(end) }
-  for range in ranges { frame.put_le16(F16.from_f32(range).bits()) }
+  for range in ranges { frame.put_le16(toward_closer(range).bits()) }
   frame
+}
+
+// The decoder takes each range as exact, so the scanner mustn't round one up, as `from_f32` may.
+fn toward_closer(range: F32) -> F16 {
+  nearest = F16.from_f32(range)
+
+  // Positive floats are in the same order as their bits.
+  if 0.0 < range < nearest.to_f32() { F16.from_bits(nearest.bits() - 1) } else { nearest }
 }
 
 fn main() {
