@@ -137,11 +137,29 @@ pub inline fn sector_ranges(frame: [u8], sector: Size) -> [u8] {
 
   proof ends_are_in_order(frame, sector, sector_count(frame) - 1)
   ranges_at = header_size(frame[2])
-  start = if sector == 0 { 0 } else { read_end(frame, sector - 1) }
-  frame[ranges_at + 2 * start..ranges_at + 2 * read_end(frame, sector)]
+  frame[ranges_at + 2 * read_start(frame, sector)..ranges_at + 2 * read_end(frame, sector)]
+}
+
+// Whether a frame's sectors end exactly there.
+pub fn has_ends(frame: [u8], ends: [Int]) -> Bool {
+  proved require is_well_formed(frame)
+
+  if frame[2] != ends.size { return false }
+  for sector, end in ends {
+    if read_end(frame, sector) != end { return false }
+  }
+
+  true
 }
 
 inline fn header_size(sectors: SectorCount) -> Size { counts_size + 2 * sectors }
+
+// Returns the number of a sector's first beam.
+pub inline fn read_start(frame: [u8], sector: Size) -> Size {
+  require counts_size + 2 * sector <= frame.size
+
+  if sector == 0 { 0 } else { read_end(frame, sector - 1) }
+}
 
 inline fn read_end(frame: [u8], sector: Size) -> Size {
   require counts_size + 2 * sector + 2 <= frame.size

@@ -1,4 +1,4 @@
-// Finds the nearest beam in one sector, from the bytes of its ranges.
+// Finds the nearest beam in one sector, or its first blind one, from the bytes of its ranges.
 
 import half { F16 }
 import ./range { Millimeters, farthest_key, key_millimeters, key_of, millimeters }
@@ -104,6 +104,15 @@ inline fn least_key<lanes>(ranges: [u8]) -> u16 {
   var least = farthest_key
   for lane in 0..lanes { least = min(least, row[lane]) }
   least
+}
+
+// Returns the first of the beams that's NaN, infinite or dropped.
+pub fn first_blind(ranges: [u8]) -> Size? {
+  for beam in 0..ranges.size / 2 {
+    if ranges.load_le16(2 * beam) >= range.first_unusable { return beam }
+  }
+
+  none
 }
 
 spec fn has_key(ranges: [u8], key: u16) -> Bool {

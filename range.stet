@@ -13,7 +13,7 @@ pub const farthest = 65_504_000
 pub type Millimeters = u32 where it <= farthest
 
 // The bits of infinity. All larger bits are a NaN, or have the sign bit of a dropped beam.
-const first_unusable: u16 = 0x7c00
+pub const first_unusable: u16 = 0x7c00
 
 // Every finite range is a whole number of ticks of 2^-24 meters, so claims needn't round.
 pub const ticks_per_meter = 1 << 24
