@@ -24,8 +24,11 @@ pub type Reason =
   // The latest frame calls for something looser, but the verdict hasn't eased yet.
   | holding
 
-// A verdict without its reason.
+// A verdict without its reason, from strictest to loosest.
 pub type Pace = stop | slow | go
+
+// Whether this pace is at least as loose as the other.
+pub fn Pace.allows(self, other: Pace) -> Bool { Int(self) >= Int(other) }
 
 pub fn Verdict.pace(self) -> Pace {
   match self {
