@@ -1,18 +1,28 @@
-// Decodes a safety scanner's frames into the minimum distance in each sector. The top of
-// layout.stet describes a frame.
+// Decodes a safety scanner's frames into the minimum distance in each sector, and has a monitor
+// that turns them into a verdict of stop, slow or go. The top of layout.stet describes a frame.
 
 pub module
 
 import ./layout {
   SectorCount, is_well_formed, max_sectors, range_of, sector_count, sector_end, sector_start,
 }
+import ./monitor
 import ./nearest
 import ./range { is_no_farther, is_under_a_millimeter_short }
+import ./setup
+import ./verdict
 
 must not panic
 
 pub type Millimeters = range.Millimeters
 pub type Rejection = layout.Rejection
+
+pub type Monitor = monitor.Monitor
+pub type Setup = setup.Setup
+pub type Refusal = setup.Refusal
+pub type Verdict = verdict.Verdict
+pub type Reason = verdict.Reason
+pub type Pace = verdict.Pace
 
 // One frame's minimum distances. It holds no heap memory, and doesn't borrow the frame.
 pub type Distances { sectors: SectorCount, minimums: [Millimeters; max_sectors] }

@@ -1,0 +1,126 @@
+import ./frames { frame_of, raw_frame }
+import ./scanframe { decode }
+import ./usual { ahead, dropped, four_meters, infinite, mm, nan, open, open_but, usual }
+
+const stop_holding: Verdict = :stop(:holding)
+
+// Gives a frame, and asks at that frame's own time.
+fn Monitor.see(edit self, frame: [u8], time: Int) -> Verdict {
+  @observe(frame, time)
+  @verdict(time)
+}
+
+fn Monitor.see_at_each(edit self, frame: [u8], times: [Int]) -> List<Verdict> {
+  var verdicts = List<Verdict>()
+  for time in times { verdicts.push(@see(frame, time)) }
+  verdicts
+}
+
+// A monitor with the usual setup, whose latest frame was at 30 and gave go.
+fn going() -> Monitor {
+  var monitor = Monitor.new(usual)
+  for time in [10, 20, 30] { monitor.observe(open(), time) }
+  monitor
+}
+
+test "it starts at stop, and goes after three open frames" {
+  var monitor = Monitor.new(usual)
+  expect monitor.verdict(0) == :stop(:no_frame_yet)
+  expect monitor.see_at_each(open(), [10, 20, 30]) == [stop_holding, stop_holding, :go]
+}
+
+test "an obstacle slows and stops it at once" {
+  var monitor = going()
+  expect monitor.see(ahead(1500), 40) == :go
+  expect monitor.see(ahead(1499), 50) == :slow(:near(1, 1499))
+  expect monitor.see(ahead(500), 60) == :slow(:near(1, 500))
+  expect monitor.see(ahead(499), 70) == :stop(:near(1, 499))
+}
+
+test "it holds until three frames clear the limit by the margin" {
+  var monitor = going()
+  expect monitor.see(ahead(499), 40) == :stop(:near(1, 499))
+  expect monitor.see_at_each(ahead(599), [50, 60, 70]) == List.filled(3, stop_holding)
+  expect monitor.see(ahead(600), 80) == stop_holding
+  expect monitor.see_at_each(open(), [90, 100, 110]) == [stop_holding, :slow(:holding), :go]
+}
+
+test "a question that's late or early gets stop, and changes nothing" {
+  monitor = going()
+  expect monitor.verdict(131) == :stop(:late)
+  expect monitor.verdict(29) == :stop(:clock)
+  expect monitor.verdict(130) == :go
+}
+
+test "a late frame finds the monitor as new, and one at the timeout doesn't" {
+  var late = going(), just_in_time = going()
+  expect late.see_at_each(open(), [131, 141, 151]) == [stop_holding, stop_holding, :go]
+  expect just_in_time.see(open(), 130) == :go
+}
+
+test "a frame that isn't later stops it, and later times are measured from that frame" {
+  var monitor = going()
+  expect monitor.see_at_each(open(), [30, 5]) == List.filled(2, Verdict.stop(:clock))
+  expect monitor.verdict(106) == :stop(:late)
+  expect monitor.see_at_each(open(), [15, 25, 35]) == [stop_holding, stop_holding, :go]
+}
+
+test "a rejected frame or another layout stops it" {
+  var monitor = going()
+  expect monitor.see(open()[..20], 40) == :stop(:rejected(:wrong_size(21, 20)))
+  expect monitor.see_at_each(open(), [50, 60]) == [stop_holding, stop_holding]
+
+  moved = raw_frame(6, [1, 4, 6], [four_meters; 6])
+  expect decode(moved).millimeters() == [4000, 4000, 4000]
+  expect monitor.see(moved, 70) == :stop(:other_layout)
+  expect monitor.see_at_each(open(), [80, 90, 100]) == [stop_holding, stop_holding, :go]
+}
+
+test "a blind sector is told from a near obstacle" {
+  var blind = going(), near = going()
+  expect blind.see(open_but([(2, 0), (3, nan), (5, dropped)]), 40) == :stop(:blind(1, 3))
+  expect near.see(open_but([(0, mm(500)), (2, 0), (5, dropped)]), 40) == :stop(:near(1, 0))
+}
+
+test "a reason about time comes before one about the frame" {
+  var monitor = going()
+  expect monitor.see([], 40) == :stop(:rejected(:truncated_header))
+  expect monitor.verdict(39) == :stop(:clock)
+  expect monitor.verdict(141) == :stop(:late)
+  expect monitor.see([], 40) == :stop(:clock)
+}
+
+test "a bad setup gives no monitor, and the tightest good one eases at once" {
+  expect Monitor.new(Setup { ..usual, count: 0 }) fails :count_under_one
+
+  var monitor = Monitor.new(Setup { ..usual, slow_limits: [300, 500, 300], margin: 0, count: 1 })
+  expect monitor.see(ahead(500), 10) == :go
+}
+
+test "times can be as far apart as two Ints can" {
+  (least, most) = (Int.min_value(), Int.max_value())
+  var monitor = Monitor.new(Setup { ..usual, count: 2, timeout: most })
+  expect monitor.see_at_each(open(), [least, -1]) == [stop_holding, :go]
+  expect monitor.verdict(most - 1) == :go
+  expect monitor.verdict(most) == :stop(:late)
+  expect monitor.see_at_each(open(), [most, least]) == [stop_holding, :stop(:clock)]
+  expect monitor.verdict(most) == :stop(:late)
+}
+
+test "the largest frames, with a count of 1,000" {
+  var monitor = Monitor.new(Setup {
+    ends: List.filled_by(255, sector => 257 * (sector + 1)),
+    stop_limits: List.filled(255, 500),
+    slow_limits: List.filled(255, 1500),
+    margin: 100,
+    count: 1000,
+    timeout: 100,
+  })
+
+  var frame = frame_of(List.filled(255, List.filled(257, four_meters)))
+  for time in 1..=999 { expect monitor.see(frame, time) == stop_holding }
+  expect monitor.see(frame, 1000) == :go
+
+  frame.store_le16(frame.size - 2, infinite)
+  expect monitor.see(frame, 1001) == :stop(:blind(254, 65_534))
+}
