@@ -1,22 +1,27 @@
-// A robot drives toward a wall, and picks its speed from each frame that the scanner sends.
+// A robot drives toward a wall, and asks a monitor on each cycle whether to stop, slow or go.
 
 import half { F16 }
-import scanframe
+import scanframe { Monitor, Setup, Verdict }
 
-type Speed = stop | slow | full
+const cycle_ms = 40
 
-table speed_for(nearest: scanframe.Millimeters) -> Speed {
-  0..=499    => :stop
-  500..=1499 => :slow
-  else       => :full
+const setup = Setup {
+  ends: [2, 4, 6],
+  stop_limits: [500, 500, 500],
+  slow_limits: [1500, 1500, 1500],
+  margin: 100,
+  count: 2,
+  timeout: 100,
 }
 
-fn react(frame: [u8]) -> Text {
-  // A rejected frame says nothing about what's out there, so the robot has to stop.
-  distances = scanframe.decode(frame) catch rejection { return "stop: {rejection}" }
-  minimums = distances.millimeters()
-  nearest = minimums.min() else panic("a decoded frame has a sector")
-  "{speed_for(nearest)}: {minimums} mm"
+// One cycle of the control loop. It asks even if no frame came, or it would never notice that the
+// scanner had gone quiet.
+fn cycle(edit monitor: Monitor, received: [u8]?, now: Int) -> Verdict {
+  claim never allocates
+  claim never frees
+
+  if received is some(frame) { monitor.observe(frame, now) }
+  monitor.verdict(now)
 }
 
 // Stands in for the scanner. It sends six beams, in meters, as three sectors of two: left, ahead
@@ -38,13 +43,34 @@ fn toward_closer(range: F32) -> F16 {
   if 0.0 < range < nearest.to_f32() { F16.from_bits(nearest.bits() - 1) } else { nearest }
 }
 
-fn main() {
-  dropped: F32 = -1.0
-  open_floor = scan([4.0, 3.5, 6.0, 6.25, 2.0, 2.5])
+fn wall_at(meters: F32) -> List<u8> { scan([4.0, 3.5, meters, 6.25, 2.0, 2.5]) }
 
-  Console.print(react(open_floor))
-  Console.print(react(scan([4.0, 3.5, 1.2, 1.25, 2.0, 2.5])))
-  Console.print(react(scan([4.0, 3.5, 0.4, 0.45, 2.0, 2.5])))
-  Console.print(react(scan([4.0, dropped, 6.0, 6.25, F32.nan(), 2.5])))
-  Console.print(react(open_floor[..open_floor.size - 1]))
+// What arrives on each cycle.
+fn drive() -> List<List<u8>?> {
+  dropped: F32 = -1.0
+  open_floor = wall_at(6.0)
+  var received = List<List<u8>?>()
+
+  // The wall comes closer, wavers around the stop limit, and then moves away.
+  for meters in [F32(6.0), 3.0, 1.2, 0.4999, 0.55, 0.55, 1.0, 2.0, 6.0] {
+    received.push(wall_at(meters))
+  }
+
+  // The scanner goes quiet, and comes back with a dropped beam and a short frame.
+  received.grow_by(3, none)
+  received.push(scan([4.0, dropped, 6.0, 6.25, F32.nan(), 2.5]))
+  received.push(copy open_floor[..open_floor.size - 1])
+  received.grow_by(2, open_floor)
+  received
+}
+
+fn main() {
+  var monitor = Monitor.new(setup)
+  for tick, received in drive() {
+    now = tick * cycle_ms
+    verdict = cycle(edit monitor, received, now)
+
+    // A real robot would set its motors here. Printing allocates, so it's kept out of `cycle`.
+    Console.print("{now} ms: {verdict}")
+  }
 }

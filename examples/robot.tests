@@ -1,18 +1,38 @@
+// The verdict for a frame that comes while the robot is going.
+fn react(frame: [u8]) -> Verdict {
+  var monitor = Monitor.new(setup)
+  for now in [0, 1] { _ = cycle(edit monitor, wall_at(6.0), now) }
+  cycle(edit monitor, frame, 2)
+}
+
 test "the nearest beam in any direction sets the speed" {
-  expect react(scan([4.0, 4.0, 1.5, 4.0, 4.0, 4.0])) == "full: [4000, 1500, 4000] mm"
-  expect react(scan([4.0, 1.4999, 4.0, 4.0, 4.0, 4.0])) == "slow: [1499, 4000, 4000] mm"
-  expect react(scan([4.0, 4.0, 4.0, 0.5, 4.0, 4.0])) == "slow: [4000, 500, 4000] mm"
-  expect react(scan([4.0, 4.0, 4.0, 4.0, 4.0, 0.4999])) == "stop: [4000, 4000, 499] mm"
+  expect react(scan([4.0, 4.0, 1.5, 4.0, 4.0, 4.0])) == :go
+  expect react(scan([4.0, 1.4999, 4.0, 4.0, 4.0, 4.0])) == :slow(:near(0, 1499))
+  expect react(scan([4.0, 4.0, 4.0, 0.5, 4.0, 4.0])) == :slow(:near(1, 500))
+  expect react(scan([4.0, 4.0, 4.0, 4.0, 4.0, 0.4999])) == :stop(:near(2, 499))
 }
 
 test "a blind beam stops the robot" {
   blind = each(F32.nan(), F32.infinity(), -1.0)
-  expect react(scan([4.0, 4.0, blind, 4.0, 4.0, 4.0])) == "stop: [4000, 0, 4000] mm"
+  expect react(scan([4.0, 4.0, blind, 4.0, 4.0, 4.0])) == :stop(:blind(1, 2))
 }
 
 test "a rejected frame stops the robot" {
   open_floor = scan([4.0; 6])
-  expect react(open_floor[..20]) == "stop: the frame has 20 bytes, but its header implies 21"
+  expect react(open_floor[..20]) == :stop(:rejected(:wrong_size(21, 20)))
+}
+
+test "the whole drive" {
+  var monitor = Monitor.new(setup), verdicts = List<Verdict>()
+  for tick, received in drive() {
+    verdicts.push(cycle(edit monitor, received, tick * cycle_ms))
+  }
+
+  expect verdicts[..4] == [:stop(:holding), :go, :slow(:near(1, 1199)), :stop(:near(1, 499))]
+  expect verdicts[4..7] == List.filled(3, Verdict.stop(:holding))
+  expect verdicts[7..12] == [:slow(:holding), :go, :go, :go, :stop(:late)]
+  expect verdicts[12..]
+    == [:stop(:blind(0, 1)), :stop(:rejected(:wrong_size(21, 20))), :stop(:holding), :go]
 }
 
 test "the scanner sends the farthest 16-bit float that isn't past the wall" {
