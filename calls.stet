@@ -1,10 +1,10 @@
 // What one frame calls for, whatever came before it.
 
-import ./layout
+import ./layout { ends_at, is_well_formed, range_of, sector_count, sector_end, sector_start }
 import ./nearest
-import ./range { Millimeters }
-import ./scanframe { decode }
-import ./setup { Setup }
+import ./range { Millimeters, is_no_farther, is_unusable }
+import ./scanframe { decode, is_minimum }
+import ./setup { Setup, is_valid }
 import ./verdict { Pace, Reason, Verdict }
 
 must not panic
@@ -16,10 +16,21 @@ pub data Calls { plain: Verdict, cautious: Pace }
 pub fn both_stop(reason: Reason) -> Calls { Calls { plain: :stop(reason), cautious: :stop } }
 
 pub fn of_frame(setup: Setup, frame: [u8]) -> Calls {
+  proved require is_valid(setup)
+
+  claim result.plain.pace() == call_of(setup, frame, 0)
+  claim result.cautious == call_of(setup, frame, setup.margin)
+  claim has_right_reason(result.plain, setup, frame)
+
   decoded = decode(frame) catch rejection { return both_stop(:rejected(rejection)) }
   if not layout.has_ends(frame, setup.ends) { return both_stop(:other_layout) }
 
   distances = decoded.millimeters()
+
+  // Comparing a distance with a limit, with or without the margin, compares all its beams with it.
+  proof distances_settle(frame, distances, setup.stop_limits, setup.margin)
+  proof distances_settle(frame, distances, setup.slow_limits, setup.margin)
+
   if first_under(distances, setup.stop_limits, 0) is some(sector) {
     return both_stop(blind_or_near(frame, sector, distances[sector]))
   }
@@ -34,12 +45,16 @@ pub fn of_frame(setup: Setup, frame: [u8]) -> Calls {
 }
 
 fn cautious_call(setup: Setup, distances: [Millimeters]) -> Pace {
+  proved require is_valid(setup), distances.size == setup.ends.size
+
   if first_under(distances, setup.stop_limits, setup.margin) is not none { return :stop }
   if first_under(distances, setup.slow_limits, setup.margin) is not none { :slow } else { :go }
 }
 
 // Returns the lowest sector whose distance is under its limit plus the margin.
 fn first_under(distances: [Millimeters], limits: [Int], margin: Int) -> Size? {
+  require limits.size == distances.size, margin >= 0
+
   for sector, distance in distances {
     // The margin is on this side because adding it to a limit could overflow.
     if Int(distance) - margin < limits[sector] { return sector }
@@ -49,10 +64,80 @@ fn first_under(distances: [Millimeters], limits: [Int], margin: Int) -> Size? {
 }
 
 fn blind_or_near(frame: [u8], sector: Size, distance: Millimeters) -> Reason {
+  proved require is_well_formed(frame), sector < sector_count(frame)
+  proved require is_minimum(distance, frame, sector)
+
+  claim describes_sector(result, frame, sector)
+
   // Only a sector that reads zero can be blind, so the others aren't read a second time.
   if distance == 0 and nearest.first_blind(layout.sector_ranges(frame, sector)) is some(beam) {
     return :blind(sector, layout.read_start(frame, sector) + beam)
   }
 
   :near(sector, distance)
+}
+
+// The calls as claims see them. These go by each beam's exact range, and not by decoded distances.
+pub spec fn call_of(setup: Setup, frame: [u8], margin: Int) -> Pace {
+  if not is_expected(setup, frame) or not clears(frame, setup.stop_limits, margin) { return :stop }
+  if clears(frame, setup.slow_limits, margin) { :go } else { :slow }
+}
+
+pub spec fn is_expected(setup: Setup, frame: [u8]) -> Bool {
+  is_well_formed(frame) and ends_at(frame, setup.ends)
+}
+
+spec fn clears(frame: [u8], limits: [Int], margin: Int) -> Bool {
+  every sector, limit in limits { has_room(frame, sector, limit + margin) }
+}
+
+spec fn has_room(frame: [u8], sector: Int, room: Int) -> Bool {
+  every beam in sector_start(frame, sector)..sector_end(frame, sector) {
+    is_no_farther(room, range_of(frame, beam))
+  }
+}
+
+// Whether a call's reason is the first that applies to the frame, with the right numbers.
+pub spec fn has_right_reason(call: Verdict, setup: Setup, frame: [u8]) -> Bool {
+  match call {
+    :stop(:rejected(rejection)) => layout.is_first_fault(rejection, frame)
+    :stop(:other_layout) => is_well_formed(frame) and not ends_at(frame, setup.ends)
+    :stop(reason) => is_expected(setup, frame) and names_lowest(reason, frame, setup.stop_limits)
+    :slow(reason) => is_expected(setup, frame) and names_lowest(reason, frame, setup.slow_limits)
+    :go => true
+  }
+}
+
+// Whether a reason describes the lowest sector that's under its limit.
+spec fn names_lowest(reason: Reason, frame: [u8], limits: [Int]) -> Bool {
+  (reason is :blind(sector, _) | :near(sector, _))
+    and 0 <= sector < limits.size
+    and (every lower in 0..sector { has_room(frame, lower, limits[lower]) })
+    and not has_room(frame, sector, limits[sector])
+    and describes_sector(reason, frame, sector)
+}
+
+spec fn describes_sector(reason: Reason, frame: [u8], sector: Int) -> Bool {
+  (start, end) = (sector_start(frame, sector), sector_end(frame, sector))
+  match reason {
+    :blind(named, beam) => named == sector
+      and start <= beam < end
+      and is_unusable(range_of(frame, beam))
+      and none_is_blind(frame, start, beam)
+    :near(named, distance) =>
+      named == sector and is_minimum(distance, frame, sector) and none_is_blind(frame, start, end)
+    else => false
+  }
+}
+
+spec fn none_is_blind(frame: [u8], start: Int, end: Int) -> Bool {
+  every beam in start..end { not is_unusable(range_of(frame, beam)) }
+}
+
+proof fn distances_settle(frame: [u8], distances: [Millimeters], limits: [Int], margin: Int) {
+  require limits.size == distances.size
+  require every sector, distance in distances { is_minimum(distance, frame, sector) }
+
+  claim clears(frame, limits, margin)
+    == every sector, limit in limits { distances[sector] >= limit + margin }
 }

@@ -66,6 +66,11 @@ pub spec fn is_well_formed(frame: [u8]) -> Bool {
     and every sector in 0..sectors { sector_start(frame, sector) < sector_end(frame, sector) }
 }
 
+pub spec fn ends_at(frame: [u8], ends: [Int]) -> Bool {
+  sector_count(frame) == ends.size
+    and every sector, end in ends { sector_end(frame, sector) == end }
+}
+
 // Whether a rejection names a fault that the frame has, with the right numbers, and the frame has
 // none that's checked earlier. The order is the header's size, its sectors from the first, its beam
 // count, and the frame's length.
@@ -143,6 +148,8 @@ pub inline fn sector_ranges(frame: [u8], sector: Size) -> [u8] {
 // Whether a frame's sectors end exactly there.
 pub fn has_ends(frame: [u8], ends: [Int]) -> Bool {
   proved require is_well_formed(frame)
+
+  claim result == ends_at(frame, ends)
 
   if frame[2] != ends.size { return false }
   for sector, end in ends {

@@ -2,19 +2,23 @@
 
 import ./calls
 import ./easing { Easing }
-import ./setup { Refusal, Setup, check }
+import ./setup { Refusal, Setup, check, is_fault, is_valid }
 import ./verdict { Verdict }
 
 must not panic
 
 // Times are in milliseconds, by the controller's own clock.
 pub type Monitor { pub readonly setup: Setup, latest: Latest?, easing: Easing }
+  claim is_valid(@setup)
 
 // All that's kept of the latest frame, so its buffer can be reused.
 type Latest { time: Int, call: Verdict }
 
 // Returns a monitor that has had no frame yet, or fails with the setup's first fault.
 pub fn Monitor.new(take setup: Setup) -> Monitor fails Refusal {
+  claim succeeds == is_valid(setup)
+  claim if fails refusal { is_fault(refusal, setup) }
+
   check(setup)
   Monitor { setup, latest: none, easing: Easing.new() }
 }

@@ -57,8 +57,46 @@ Refusal is Shown {
   }
 }
 
+// The rules as claims see them, which share nothing with `check`.
+pub spec fn is_valid(setup: Setup) -> Bool {
+  sectors = setup.ends.size
+  1 <= sectors <= 255
+    and (every sector in 0..sectors { start_of(setup, sector) < setup.ends[sector] <= 65_535 })
+    and setup.stop_limits.size == sectors
+    and setup.slow_limits.size == sectors
+    and (every sector in 0..sectors { 1 <= setup.stop_limits[sector] <= setup.slow_limits[sector] })
+    and setup.margin >= 0
+    and setup.count >= 1
+    and setup.timeout >= 1
+}
+
+// Whether a refusal names a fault that the setup has, with the right numbers.
+pub spec fn is_fault(refusal: Refusal, setup: Setup) -> Bool {
+  (ends, stops, slows) = (setup.ends, setup.stop_limits, setup.slow_limits)
+  match refusal {
+    :wrong_sector_count(sectors) => sectors == ends.size and (sectors == 0 or sectors > 255)
+    :empty_sector(sector) => ends.get(sector) is some(end) and end <= start_of(setup, sector)
+    :end_too_large(sector) => ends.get(sector) is some(end) and end > 65_535
+    :wrong_stop_limit_count(sectors, limits) =>
+      sectors == ends.size and limits == stops.size and limits != sectors
+    :wrong_slow_limit_count(sectors, limits) =>
+      sectors == ends.size and limits == slows.size and limits != sectors
+    :stop_limit_under_one(sector) => stops.get(sector) is some(stop) and stop < 1
+    :slow_limit_under_stop_limit(sector) =>
+      stops.get(sector) is some(stop) and slows.get(sector) is some(slow) and slow < stop
+    :negative_margin => setup.margin < 0
+    :count_under_one => setup.count < 1
+    :timeout_under_one => setup.timeout < 1
+  }
+}
+
+spec fn start_of(setup: Setup, sector: Int) -> Int { setup.ends.get(sector - 1) else 0 }
+
 // Fails with the setup's first fault, if it has any.
 pub fn check(setup: Setup) fails Refusal {
+  claim succeeds == is_valid(setup)
+  claim if fails refusal { is_fault(refusal, setup) }
+
   sectors = setup.ends.size
   if not (1 <= sectors <= max_sectors) { fail :wrong_sector_count(sectors) }
 
