@@ -27,25 +27,37 @@ pub fn of_frame(setup: Setup, frame: [u8]) -> Calls {
 
   distances = decoded.millimeters()
 
-  // Comparing a distance with a limit, with or without the margin, compares all its beams with it.
   proof distances_settle(frame, distances, setup.stop_limits, setup.margin)
   proof distances_settle(frame, distances, setup.slow_limits, setup.margin)
 
+  Calls { plain: plain_call(setup, frame, distances), cautious: cautious_call(setup, distances) }
+}
+
+fn plain_call(setup: Setup, frame: [u8], distances: [Millimeters]) -> Verdict {
+  proved require is_valid(setup), is_expected(setup, frame), distances.size == setup.ends.size
+  proved require every sector, distance in distances { is_minimum(distance, frame, sector) }
+
+  claim result.pace() == call_of(setup, frame, 0)
+  claim has_right_reason(result, setup, frame)
+
+  proof distances_settle(frame, distances, setup.stop_limits, 0)
+  proof distances_settle(frame, distances, setup.slow_limits, 0)
+
   if first_under(distances, setup.stop_limits, 0) is some(sector) {
-    return both_stop(blind_or_near(frame, sector, distances[sector]))
+    return :stop(blind_or_near(frame, sector, distances[sector]))
   }
 
   // A blind sector reads zero, which is under any stop limit, so none of these is blind.
-  plain: Verdict = match first_under(distances, setup.slow_limits, 0) {
-    some(sector) => :slow(:near(sector, distances[sector]))
-    none => :go
-  }
-
-  Calls { plain, cautious: cautious_call(setup, distances) }
+  sector = first_under(distances, setup.slow_limits, 0) else return :go
+  :slow(:near(sector, distances[sector]))
 }
 
 fn cautious_call(setup: Setup, distances: [Millimeters]) -> Pace {
   proved require is_valid(setup), distances.size == setup.ends.size
+
+  spec may_slow = all_reach(distances, setup.stop_limits, setup.margin)
+  spec may_go = may_slow and all_reach(distances, setup.slow_limits, setup.margin)
+  claim (result is not :stop) == may_slow and (result is :go) == may_go
 
   if first_under(distances, setup.stop_limits, setup.margin) is not none { return :stop }
   if first_under(distances, setup.slow_limits, setup.margin) is not none { :slow } else { :go }
@@ -54,6 +66,9 @@ fn cautious_call(setup: Setup, distances: [Millimeters]) -> Pace {
 // Returns the lowest sector whose distance is under its limit plus the margin.
 fn first_under(distances: [Millimeters], limits: [Int], margin: Int) -> Size? {
   require limits.size == distances.size, margin >= 0
+
+  claim every lower in 0..(result else limits.size) { distances[lower] >= limits[lower] + margin }
+  claim if result is some(sector) { distances[sector] < limits[sector] + margin }
 
   for sector, distance in distances {
     // The margin is on this side because adding it to a limit could overflow.
@@ -134,10 +149,19 @@ spec fn none_is_blind(frame: [u8], start: Int, end: Int) -> Bool {
   every beam in start..end { not is_unusable(range_of(frame, beam)) }
 }
 
+spec fn all_reach(distances: [Millimeters], limits: [Int], margin: Int) -> Bool {
+  require limits.size == distances.size
+
+  every sector, limit in limits { distances[sector] >= limit + margin }
+}
+
+// Comparing a sector's distance with a limit is the same as comparing all of its beams.
 proof fn distances_settle(frame: [u8], distances: [Millimeters], limits: [Int], margin: Int) {
   require limits.size == distances.size
   require every sector, distance in distances { is_minimum(distance, frame, sector) }
 
-  claim clears(frame, limits, margin)
-    == every sector, limit in limits { distances[sector] >= limit + margin }
+  claim clears(frame, limits, margin) == all_reach(distances, limits, margin)
+  claim every sector, limit in limits {
+    has_room(frame, sector, limit + margin) == (distances[sector] >= limit + margin)
+  }
 }

@@ -1,15 +1,17 @@
 // Turns a scanner's frames, and the times that they came, into a verdict of stop, slow or go.
 
-import ./calls
-import ./easing { Easing }
+import ./calls { call_of, has_right_reason }
+import ./easing { Easing, next_pace }
 import ./setup { Refusal, Setup, check, is_fault, is_valid }
-import ./verdict { Verdict }
+import ./verdict { Pace, Verdict }
 
 must not panic
 
 // Times are in milliseconds, by the controller's own clock.
 pub type Monitor { pub readonly setup: Setup, latest: Latest?, easing: Easing }
-  claim is_valid(@setup)
+  claim is_valid(@setup) and @easing.count == @setup.count
+  claim if @latest is none { @easing.pace is :stop and @easing.cautious_calls.size == 0 }
+  claim if @latest is some(latest) { latest.call.pace().allows(@easing.pace) }
 
 // All that's kept of the latest frame, so its buffer can be reused.
 type Latest { time: Int, call: Verdict }
@@ -18,14 +20,49 @@ type Latest { time: Int, call: Verdict }
 pub fn Monitor.new(take setup: Setup) -> Monitor fails Refusal {
   claim succeeds == is_valid(setup)
   claim if fails refusal { is_fault(refusal, setup) }
+  claim if succeeds { result.setup == setup and result.latest_time() is none }
 
   check(setup)
-  Monitor { setup, latest: none, easing: Easing.new() }
+  Monitor { setup, latest: none, easing: Easing.new(setup.count) }
 }
 
 // Gives the monitor a frame's bytes, whatever they are, and the time that it came.
 pub fn Monitor.observe(edit self, frame: [u8], time: Int) {
-  if @is_late(time) { @easing = Easing.new() }
+  spec previous = (old self).latest_time()
+  spec is_new = previous is not some(then) or time > then + old @setup.timeout
+  spec is_in_order = previous is not some(then) or time > then
+  spec call = if is_in_order { call_of(old @setup, frame, 0) } else { Pace.stop }
+  spec cautious = if is_in_order {
+    call_of(old @setup, frame, old @setup.margin)
+  } else {
+    Pace.stop
+  }
+
+  spec pace_before = if is_new { Pace.stop } else { (old self).pace() }
+
+  claim @setup == old @setup and @latest_time() == time
+  claim @cautious_calls() == (if is_new { [] } else { (old self).cautious_calls() }) + [cautious]
+  claim @pace() == next_pace(pace_before, call, @cautious_calls(), @setup.count)
+
+  // The verdict has this reason for as long as the frame is fresh.
+  claim every now: Int {
+    if time <= now <= time + @setup.timeout { @verdict(now) == @verdict(time) }
+  }
+
+  claim if not is_in_order {
+    @verdict(time) == :stop(:clock)
+  } else if @pace() == call {
+    has_right_reason(@verdict(time), @setup, frame)
+  } else {
+    call.allows(@pace()) and @verdict(time) is :stop(:holding) | :slow(:holding)
+  }
+
+  claim never allocates
+  claim never frees
+  claim never panics
+  claim terminates
+
+  if @is_late(time) { @easing = Easing.new(@setup.count) }
 
   made = if @latest is some(before) and time <= before.time {
     calls.both_stop(:clock)
@@ -33,12 +70,24 @@ pub fn Monitor.observe(edit self, frame: [u8], time: Int) {
     calls.of_frame(@setup, frame)
   }
 
-  @easing.record(made.plain.pace(), made.cautious, @setup.count)
+  @easing.record(made.plain.pace(), made.cautious)
   @latest = Latest { time, call: made.plain }
 }
 
 // Returns the verdict at this time. Ask on every cycle, since a frame can go stale between two.
 pub fn Monitor.verdict(self, now: Int) -> Verdict {
+  claim match @latest_time() {
+    none => result == :stop(:no_frame_yet)
+    some(time) if now > time + @setup.timeout => result == :stop(:late)
+    some(time) if now < time => result == :stop(:clock)
+    some(_) => result.pace() == @pace()
+  }
+
+  claim never allocates
+  claim never frees
+  claim never panics
+  claim terminates
+
   latest = @latest else return :stop(:no_frame_yet)
   if @is_late(now) { return :stop(:late) }
   if now < latest.time { return :stop(:clock) }
@@ -52,3 +101,9 @@ pub fn Monitor.verdict(self, now: Int) -> Verdict {
 fn Monitor.is_late(self, time: Int) -> Bool {
   @latest is some(latest) and i128(time) - i128(latest.time) > @setup.timeout
 }
+
+// The monitor as claims see it. The pace is that of the verdict while the latest frame is fresh,
+// and the calls go back to when the monitor was last new.
+pub spec fn Monitor.latest_time(self) -> Int? { @latest?.time }
+pub spec fn Monitor.pace(self) -> Pace { @easing.pace }
+pub spec fn Monitor.cautious_calls(self) -> [Pace] { @easing.cautious_calls }

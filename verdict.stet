@@ -28,9 +28,15 @@ pub type Reason =
 pub type Pace = stop | slow | go
 
 // Whether this pace is at least as loose as the other.
-pub fn Pace.allows(self, other: Pace) -> Bool { Int(self) >= Int(other) }
+pub fn Pace.allows(self, other: Pace) -> Bool {
+  claim result == (self == other or self is :go or other is :stop)
+
+  Int(self) >= Int(other)
+}
 
 pub fn Verdict.pace(self) -> Pace {
+  claim (result is :go) == (self is :go) and (result is :stop) == (self is :stop(_))
+
   match self {
     :stop(_) => :stop
     :slow(_) => :slow
