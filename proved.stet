@@ -1,9 +1,13 @@
-// The harms that decoding must never do, from the robot's side. The first two say nothing of which
-// sector a beam is in, so they'd catch a beam that fell between two.
+// The harms that decoding and the monitor must never do, from the robot's side. The first two say
+// nothing of which sector a beam is in, so they'd catch a beam that fell between two.
 
-import ./layout { beam_count, is_well_formed, range_of, sector_count, sector_end, sector_start }
+import ./calls { call_of }
+import ./layout {
+  beam_count, ends_at, is_well_formed, range_of, sector_count, sector_end, sector_start,
+}
 import ./range { is_no_farther, is_unusable }
-import ./scanframe { decode }
+import ./scanframe { Monitor, Pace, Refusal, Setup, Verdict, decode }
+import ./setup { is_valid }
 
 // Whatever any beam sees, some sector reports something at least as close.
 pub proof fn no_obstacle_is_missed(frame: [u8], beam: Int) {
@@ -54,4 +58,95 @@ proof fn is_in_a_sector(frame: [u8], beam: Int, sectors: Int) {
   }
 
   if beam < sector_start(frame, sectors - 1) { is_in_a_sector(frame, beam, sectors - 1) }
+}
+
+// Whatever a monitor has seen before, the robot only moves on a fresh, well-formed frame of the
+// expected layout, in which no beam is blind or closer than the limit for that speed.
+pub proof fn it_only_moves_with_room(monitor: Monitor, frame: [u8], time: Int, now: Int) {
+  spec setup = monitor.setup
+  spec verdict = verdict_after(monitor, frame, time, now)
+  spec limits = if verdict is :go { setup.slow_limits } else { setup.stop_limits }
+
+  claim if verdict is not :stop(_) {
+    0 <= now - time <= setup.timeout
+      and is_well_formed(frame)
+      and ends_at(frame, setup.ends)
+      and every sector, limit in limits {
+        every beam in sector_start(frame, sector)..sector_end(frame, sector) {
+          not is_unusable(range_of(frame, beam)) and is_no_farther(limit, range_of(frame, beam))
+        }
+      }
+  }
+}
+
+fn verdict_after(take monitor: Monitor, frame: [u8], time: Int, now: Int) -> Verdict {
+  monitor.observe(frame, time)
+  monitor.verdict(now)
+}
+
+pub data Arrival { frame: List<u8>, time: Int }
+
+// Gives a new monitor any run of frames, and returns whether each one's verdict allowed this pace.
+// The robot is never kept waiting once enough frames are clear, and never speeds up before then.
+pub fn it_eases_on_time(setup: Setup, arrivals: [Arrival], pace: Pace) -> List<Bool> fails Refusal {
+  proved require is_valid(setup), pace is not :stop
+  proved require every at in 1..arrivals.size { arrivals[at - 1].time < arrivals[at].time }
+
+  claim succeeds and result.size == arrivals.size
+  claim succeeds and every at in 0..arrivals.size { is_on_time(setup, arrivals, pace, result, at) }
+
+  var monitor = Monitor.new(setup), allowed = List<Bool>()
+  for at, arrival in arrivals {
+    spec calls = monitor.cautious_calls()
+    spec first = at - calls.size
+
+    invariant monitor.setup == setup and allowed.size == at and first >= 0
+    invariant every done in 0..at { is_on_time(setup, arrivals, pace, allowed, done) }
+    invariant if at == 0 {
+      monitor.latest_time() is none
+    } else {
+      monitor.latest_time() == arrivals[at - 1].time
+        and allowed[at - 1] == monitor.pace().allows(pace)
+    }
+
+    // The monitor's calls are those of the frames since the last late gap.
+    invariant at == 0 or first < at and not follows_in_time(setup, arrivals, first)
+    invariant every done in first + 1..at { follows_in_time(setup, arrivals, done) }
+    invariant every done in first..at {
+      calls[done - first] == call_of(setup, arrivals[done].frame, setup.margin)
+    }
+
+    monitor.observe(arrival.frame, arrival.time)
+    allowed.push(monitor.verdict(arrival.time).pace().allows(pace))
+  }
+
+  allowed
+}
+
+spec fn is_on_time(
+  setup: Setup,
+  arrivals: [Arrival],
+  pace: Pace,
+  allowed: [Bool],
+  at: Int,
+) -> Bool {
+  require 0 <= at < allowed.size, at < arrivals.size
+
+  if are_clear(setup, arrivals, pace, at + 1 - setup.count, at) { return allowed[at] }
+  not allowed[at] or follows_in_time(setup, arrivals, at) and allowed[at - 1]
+}
+
+// Whether these frames all allow a pace by the margin, with no late gap between them.
+spec fn are_clear(setup: Setup, arrivals: [Arrival], pace: Pace, first: Int, last: Int) -> Bool {
+  require last < arrivals.size
+
+  first >= 0
+    and (every at in first..=last {
+      call_of(setup, arrivals[at].frame, setup.margin).allows(pace)
+    })
+    and every at in first + 1..=last { follows_in_time(setup, arrivals, at) }
+}
+
+spec fn follows_in_time(setup: Setup, arrivals: [Arrival], at: Int) -> Bool {
+  0 < at < arrivals.size and arrivals[at].time - arrivals[at - 1].time <= setup.timeout
 }
