@@ -1,14 +1,95 @@
 # scanframe
 Decodes a safety scanner's frames of 16-bit float ranges into the minimum distance in each sector,
 in whole millimeters. It always rounds toward closer, and a beam that's NaN, infinite or dropped
-counts as zero. It never touches the heap, so it can run in a control loop.
+counts as zero. Its monitor turns those frames into a verdict of stop, slow or go. Neither decoding
+nor using a monitor touches the heap, so both can run in a control loop.
 
 ## Using it
 Add this folder to your project with `stet add DIR robot/scanframe`.
 
 ```stet
-import robot/scanframe
+import robot/scanframe { Monitor, Setup, Verdict }
 
+// Distances are in millimeters, and times in milliseconds.
+const setup = Setup {
+  ends: [1, 3],
+  stop_limits: [300, 500],
+  slow_limits: [600, 1500],
+  margin: 100,
+  count: 2,
+  timeout: 100,
+}
+
+// One cycle of the control loop. Ask even if no frame came, so that a quiet scanner is noticed.
+fn cycle(edit monitor: Monitor, received: [u8]?, now: Int) -> Verdict {
+  claim never allocates
+  claim never frees
+
+  if received is some(frame) { monitor.observe(frame, now) }
+  monitor.verdict(now)
+}
+
+// Two sectors. One has a beam of 1 m, and the other has beams of 3 m and 2 m.
+const sample: List<u8> = [3, 0, 2, 1, 0, 3, 0, 0x00, 0x3c, 0x00, 0x42, 0x00, 0x40]
+
+test "the robot goes after two clear frames, and stops when they stop coming" {
+  var monitor = Monitor.new(setup)
+  expect cycle(edit monitor, sample, 10) == :stop(:holding)
+  expect cycle(edit monitor, sample, 20) == :go
+  expect cycle(edit monitor, none, 121) == :stop(:late)
+}
+```
+
+examples/robot.stet is a whole control loop, which prints each verdict:
+
+    stet build examples/robot.stet -o tmp/robot && tmp/robot
+
+**Damaged or replayed frames are the link's job.** A frame has no checksum or sequence number, so an
+old one looks like any other, and one flipped bit can turn 0.25 m into 16 km. Each range is taken as
+exact, so the scanner has to round toward closer, as the demo's does.
+
+## The monitor
+Call `Monitor.new` once, before the loop, since the monitor keeps its setup's lists on the heap. It
+fails with a `Refusal` that says what's wrong if no well-formed frame has those ends, the limits
+don't match the sectors in number, a stop limit is under 1, a slow limit is under its stop limit,
+the margin is negative, or the count or timeout is under 1.
+
+Give `observe` each frame's bytes, with the time by your own clock. Ask for the `verdict` at any
+time, which changes nothing. From strictest to loosest it's stop, slow or go, and `pace()` gives
+that without the reason.
+
+1. A frame calls for stop if any sector's distance is under its stop limit, else slow if any is
+   under its slow limit, else go. Its *cautious call* is the same, with the margin added to every
+   limit.
+2. Both calls are stop if the frame is rejected, has other sector ends than expected, or is timed no
+   later than the frame before it. Later times are still measured from such a frame. So time each
+   frame as it arrives: two that are given the same millisecond stop the robot.
+3. A call stricter than the verdict becomes the verdict at once.
+4. Otherwise, the verdict eases to the strictest cautious call of the last *count* frames, if that's
+   looser. With fewer frames than that, it doesn't ease.
+5. The verdict starts as stop. It's stop when asked for more than the timeout after the latest
+   frame, or before that frame's time.
+6. A frame that comes more than the timeout after the one before finds the monitor as new, and
+   counts as its first.
+
+Stop and slow hold the first `Reason` that applies, which you can match on or print. Sectors and
+beams are numbered from 0, within the frame.
+
+| Reason | When |
+|-|-|
+| `no_frame_yet` | The monitor hasn't been given a frame |
+| `late` | The latest frame is more than the timeout old |
+| `clock` | The question is timed before the latest frame, or that frame no later than the one before |
+| `rejected(rejection)` | The latest frame was rejected |
+| `other_layout` | The latest frame has other sector ends |
+| `blind(sector, beam)` | The lowest sector that calls for this verdict has a NaN, infinite or dropped beam, and this is its first |
+| `near(sector, distance)` | That sector has no such beam |
+| `holding` | The latest frame calls for something looser |
+
+## Plain decoding
+`decode` needs no setup, and accepts any layout of sectors.
+
+```stet
 fn may_drive(frame: [u8]) -> Bool {
   claim never allocates
   claim never frees
@@ -18,9 +99,6 @@ fn may_drive(frame: [u8]) -> Bool {
   distances.millimeters().all(distance => distance >= 500)
 }
 
-// Two sectors. One has a beam of 1 m, and the other has beams of 3 m and 2 m.
-const sample: List<u8> = [3, 0, 2, 1, 0, 3, 0, 0x00, 0x3c, 0x00, 0x42, 0x00, 0x40]
-
 expect scanframe.decode(sample).millimeters() == [1000, 2000]
 expect may_drive(sample) and not may_drive(sample[..12])
 ```
@@ -28,10 +106,6 @@ expect may_drive(sample) and not may_drive(sample[..12])
 `decode` returns a `Distances`, or fails with a `Rejection` that says what was wrong. A `Distances`
 is a plain value of about 1 KB, which you can keep after the frame's buffer is reused. It has no
 timestamp, so a controller that keeps one has to drop it when a frame is rejected or late.
-
-examples/robot.stet is a small controller that picks a speed from each frame:
-
-    stet build examples/robot.stet -o tmp/robot && tmp/robot
 
 ## The frame
 Numbers are little-endian, and there's no padding or checksum.
@@ -61,33 +135,55 @@ For any bytes that `decode` is given:
 - Decoding two beams at a time gives the same minimum as decoding one at a time. So does decoding 8
   or 16 at a time, which is what it does in sectors that are wide enough.
 - It never panics or loops forever, and nor does reading the distances.
-- Neither decoding nor reading the distances allocates or frees. The compiler checks that for this
-  package's own code, and not for JavaScript. To cover your control loop too, put
-  `claim never allocates` and `claim never frees` on it, as the example above does, which
-  test/importer.sh checks in a project of its own. Printing a `Rejection` does allocate.
+- Neither decoding nor reading the distances allocates or frees.
 
-The proofs start at the bytes and end at `millimeters()`. They take each range as exact, so any
-rounding in the scanner isn't covered, and nor is what a controller does with the distances. An old
-frame decodes like any other. So does one with a damaged range, or with a damaged sector end that
-leaves it well formed. The proofs assume the claims of Stet's standard library, and say nothing
-about time. None rests on a check at run time.
+For a monitor, with any setup, bytes and times:
+- A setup is accepted exactly when it has 1 to 255 ends that rise from at least 1 to at most 65,535,
+  and none of the other faults above. A `Refusal` names a fault that it really has.
+- The verdict follows the six rules, and its reason is the first that applies, with the right
+  numbers.
+- The verdict is stop unless the latest frame is fresh, well formed and of the expected layout. It's
+  never slow or go if one of that frame's beams is blind or under its stop limit, and never go if
+  one is under its slow limit.
+- Over any run of frames whose times rise, the verdict eases when the last *count* of them, with no
+  late gap, all allow it by the margin, and never sooner.
+- Giving a frame and asking never allocate, free, panic or loop forever.
+
+The compiler checks the use of the heap for this package's own code, and not for JavaScript. To
+cover your control loop too, put `claim never allocates` and `claim never frees` on it, as the
+examples above do, which test/importer.sh checks in a project of its own. Printing a `Rejection` or
+a `Verdict` does allocate.
+
+The proofs start at the bytes and the times that you give, and end at `millimeters()` or the
+verdict. They take each range as exact, so any rounding in the scanner isn't covered, and nor is
+what a controller does with the answer. An old frame decodes like any other. So does one with a
+damaged range, or with a damaged sector end that leaves it well formed, though a monitor notices
+that end. The proofs assume the claims of Stet's standard library, and say nothing about how long a
+call takes. None rests on a check at run time.
 
 ## What's only tested
 - The proofs work out a range's value from its bits by their own formula. That it agrees with
   `half`'s floats, to the millimeter, is tested on all 65,536 bit patterns.
 - That the work grows no faster than the number of beams and sectors. test/work.sh tries frames of
   several shapes, with several patterns of ranges and with each kind of fault.
+- That the monitor's work grows no faster either, and not at all with the count
+  (test/monitor_work.sh).
+- Which fault a `Refusal` names when a setup has several.
 - That a `Distances` can be kept after the frame's buffer is reused.
-- The text that a `Rejection` prints.
-- That the demo controller picks the right speed, and stops for a blind beam or a rejected frame.
+- The text that a `Rejection`, a `Refusal` or a `Verdict` prints.
+- That the demo controller picks the right speed, and stops for a blind beam or a rejected frame,
+  and that its scanner rounds toward closer.
 - The proofs are about the source. test/optimized.sh tests the optimized machine code, on every bit
   pattern and on the largest frames, but only for the processor that it's run on.
 
 ## Speed
 On one core of a 2.1 GHz Xeon with AVX2, from bench/speed.stet:
 
-| Sectors | Beams in each | Time for a frame |
-|-:|-:|-:|
-| 12 | 90 | 82 ns |
-| 200 | 7 | 1.3 µs |
-| 255 | 257 (the largest frame) | 3.1 µs |
+| Sectors | Beams in each | To decode a frame | To give it to a monitor, and ask |
+|-:|-:|-:|-:|
+| 12 | 90 | 82 ns | 120 ns |
+| 200 | 7 | 1.3 µs | 2.0 µs |
+| 255 | 257 (the largest frame) | 3.1 µs | 4.2 µs |
+
+To name a blind beam, the monitor reads that one sector again, a beam at a time. At worst, in a
+single sector of 65,535 beams, that brings the time to about 30 µs.

@@ -1,6 +1,6 @@
 #!/bin/sh
 # The heap claims are checked for this package's own code, and not for a program that imports it.
-# This adds the package to a new project, and proves and tests README.md's example there.
+# This adds the package to a new project, and proves and tests README.md's examples there.
 set -eu
 
 package=$PWD
