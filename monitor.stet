@@ -40,11 +40,12 @@ pub fn Monitor.observe(edit self, frame: [u8], time: Int) {
 
   spec pace_before = if is_new { Pace.stop } else { (old self).pace() }
 
+  // The pace follows from this frame's calls, and from those since the last late gap.
   claim @setup == old @setup and @latest_time() == time
   claim @cautious_calls() == (if is_new { [] } else { (old self).cautious_calls() }) + [cautious]
   claim @pace() == next_pace(pace_before, call, @cautious_calls(), @setup.count)
 
-  // The verdict has this reason for as long as the frame is fresh.
+  // The verdict stays the same while the frame is fresh, and has the first reason that applies.
   claim every now: Int {
     if time <= now <= time + @setup.timeout { @verdict(now) == @verdict(time) }
   }

@@ -49,6 +49,8 @@ pub inline fn two_at_a_time(ranges: [u8]) -> Millimeters {
 
     // Taking the least key does what two passes of the plain loop do to the distance.
     proof range.keys_are_in_order(first, second)
+
+    // The same goes for the pair and the beams before it.
     proof range.keys_are_in_order(least, min(first, second))
     least = min(least, min(first, second))
   }
