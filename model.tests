@@ -35,7 +35,8 @@ fn Sent.distance(self, sector: Int) -> Int {
     else panic("a sector has a beam")
 }
 
-// `frames` and `cautious_calls` go back to when the monitor was last new.
+// `frames` and `cautious_calls` go back to when the monitor was last new. A repeat has no cautious
+// call, and is only among the frames if it tightened the verdict.
 type Model {
   setup: Setup,
   frames: List<Sent> = [],
@@ -45,7 +46,7 @@ type Model {
 
 fn Model.fault_of_latest(self) -> Reason? {
   latest = @frames[@frames.size - 1]
-  if @frames.size > 1 and latest.time <= @frames[@frames.size - 2].time { return :clock }
+  if @frames.size > 1 and latest.time < @frames[@frames.size - 2].time { return :clock }
   size = latest.bytes().size
   if latest.is_cut { return :rejected(:wrong_size(size + 1, size)) }
   if latest.ends != @setup.ends { :other_layout } else { none }
@@ -66,6 +67,12 @@ fn Model.call(self, margin: Int) -> Int {
 fn strictest(calls: [Int]) -> Int { calls.min() else panic("there's a call") }
 
 fn Model.give(edit self, take sent: Sent) {
+  if @frames.last() is some(before) and sent.time == before.time {
+    @frames.push(sent)
+    if @call(0) < @verdict { @verdict = @call(0) } else { _ = @frames.pop() }
+    return
+  }
+
   if @frames.last() is some(before) and sent.time > before.time + @setup.timeout {
     self = Model { setup: @setup }
   }
@@ -74,7 +81,7 @@ fn Model.give(edit self, take sent: Sent) {
   @cautious_calls.push(@call(@setup.margin))
   if @call(0) < @verdict {
     @verdict = @call(0)
-  } else if @frames.size >= @setup.count {
+  } else if @cautious_calls.size >= @setup.count {
     @verdict = max(@verdict, strictest(@cautious_calls.last_items(@setup.count)))
   }
 }
@@ -106,11 +113,8 @@ fn give_and_compare(edit monitor: Monitor, edit model: Model, sent: Sent) {
   }
 }
 
-test "every run of five frames of seven kinds agrees with the model" {
-  setup = Setup { ..usual, count: each(1, 2, 3) }
-
-  // What's ahead, and the gap. These make each pair of calls, and the last is late.
-  kinds = [(499, 10), (500, 10), (600, 10), (1500, 10), (1600, 100), (1600, 0), (1600, 101)]
+// A kind of frame is the distance ahead, and the gap since the frame before.
+fn compare_every_run_of_five(setup: Setup, kinds: [(Int, Int)]) {
   for run in 0..kinds.size.pow(5) {
     var monitor = Monitor.new(setup), model = Model { setup }, time = 0
     for step in 0..5 {
@@ -121,6 +125,17 @@ test "every run of five frames of seven kinds agrees with the model" {
       give_and_compare(edit monitor, edit model, Sent { ends: setup.ends, ranges, time })
     }
   }
+}
+
+test "every run of five frames of seven kinds agrees with the model" {
+  // These make each pair of calls, and the last two are a clock fault and late.
+  kinds = [(499, 10), (500, 10), (600, 10), (1500, 10), (1600, 100), (1600, -1), (1600, 101)]
+  compare_every_run_of_five(Setup { ..usual, count: each(1, 2, 3) }, kinds)
+}
+
+test "every run of five frames with repeats of each call agrees with the model" {
+  kinds = [(499, 1), (1499, 1), (1600, 1), (499, 0), (1499, 0), (1600, 0), (1600, -1)]
+  compare_every_run_of_five(Setup { ..usual, count: each(1, 2, 3) }, kinds)
 }
 
 fn any_setup(sectors: Size) -> Setup {
@@ -159,5 +174,11 @@ test "generated setups and frames agree with the model" (sectors: u8, start: i32
     sent = any_frame(setup, time)
     time = sent.time
     give_and_compare(edit monitor, edit model, sent)
+
+    // A repeat may be a true copy, or another frame that's given the same time.
+    while Sim.below(3) == 0 {
+      repeat = if Sim.below(2) == 0 { sent } else { Sent { ..any_frame(setup, time), time } }
+      give_and_compare(edit monitor, edit model, repeat)
+    }
   }
 }

@@ -13,7 +13,7 @@ pub type Monitor { pub readonly setup: Setup, latest: Latest?, easing: Easing }
   claim if @latest is none { @easing.pace is :stop and @easing.cautious_calls.size == 0 }
   claim if @latest is some(latest) { latest.call.pace().allows(@easing.pace) }
 
-// All that's kept of the latest frame, so its buffer can be reused.
+// All that's kept of the latest frame that wasn't passed over, so its buffer can be reused.
 type Latest { time: Int, call: Verdict }
 
 // Returns a monitor that has had no frame yet, or fails with the setup's first fault.
@@ -26,11 +26,14 @@ pub fn Monitor.new(take setup: Setup) -> Monitor fails Refusal {
   Monitor { setup, latest: none, easing: Easing.new(setup.count) }
 }
 
-// Gives the monitor a frame's bytes, whatever they are, and the time that it came.
+// Gives the monitor a frame's bytes, whatever they are, and the time that it came. A frame that's
+// timed the same as the one before is a repeat, which is passed over unless it calls for something
+// stricter than the verdict.
 pub fn Monitor.observe(edit self, frame: [u8], time: Int) {
   spec previous = (old self).latest_time()
   spec is_new = previous is not some(then) or time > then + old @setup.timeout
-  spec is_in_order = previous is not some(then) or time > then
+  spec is_repeat = previous == time
+  spec is_in_order = previous is not some(then) or time >= then
   spec call = if is_in_order { call_of(old @setup, frame, 0) } else { Pace.stop }
   spec cautious = if is_in_order {
     call_of(old @setup, frame, old @setup.margin)
@@ -39,18 +42,28 @@ pub fn Monitor.observe(edit self, frame: [u8], time: Int) {
   }
 
   spec pace_before = if is_new { Pace.stop } else { (old self).pace() }
+  spec is_passed_over = is_repeat and call.allows(pace_before)
 
-  // The pace follows from this frame's calls, and from those since the last late gap.
   claim @setup == old @setup and @latest_time() == time
-  claim @cautious_calls() == (if is_new { [] } else { (old self).cautious_calls() }) + [cautious]
-  claim @pace() == next_pace(pace_before, call, @cautious_calls(), @setup.count)
+
+  // A repeat isn't counted, and can only tighten the pace. After any other frame, the pace follows
+  // from its calls, and from those since the last late gap.
+  claim if is_repeat {
+    @cautious_calls() == (old self).cautious_calls()
+      and @pace() == if is_passed_over { pace_before } else { call }
+  } else {
+    @cautious_calls() == (if is_new { [] } else { (old self).cautious_calls() }) + [cautious]
+      and @pace() == next_pace(pace_before, call, @cautious_calls(), @setup.count)
+  }
 
   // The verdict stays the same while the frame is fresh, and has the first reason that applies.
   claim every now: Int {
     if time <= now <= time + @setup.timeout { @verdict(now) == @verdict(time) }
   }
 
-  claim if not is_in_order {
+  claim if is_passed_over {
+    identical(self, old self)
+  } else if not is_in_order {
     @verdict(time) == :stop(:clock)
   } else if @pace() == call {
     has_right_reason(@verdict(time), @setup, frame)
@@ -65,13 +78,20 @@ pub fn Monitor.observe(edit self, frame: [u8], time: Int) {
 
   if @is_late(time) { @easing = Easing.new(@setup.count) }
 
-  made = if @latest is some(before) and time <= before.time {
+  made = if @latest is some(before) and time < before.time {
     calls.both_stop(:clock)
   } else {
     calls.of_frame(@setup, frame)
   }
 
-  @easing.record(made.plain.pace(), made.cautious)
+  if @latest?.time == time {
+    // Two different frames can be given the same time, and the second may show an obstacle.
+    if made.plain.pace().allows(@easing.pace) { return }
+    @easing.tighten(made.plain.pace())
+  } else {
+    @easing.record(made.plain.pace(), made.cautious)
+  }
+
   @latest = Latest { time, call: made.plain }
 }
 

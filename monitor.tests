@@ -58,9 +58,9 @@ test "a late frame finds the monitor as new, and one at the timeout doesn't" {
   expect just_in_time.see(open(), 130) == :go
 }
 
-test "a frame that isn't later stops it, and later times are measured from that frame" {
+test "a frame that's timed earlier stops it, and later times are measured from that frame" {
   var monitor = going()
-  expect monitor.see_at_each(open(), [30, 5]) == List.filled(2, Verdict.stop(:clock))
+  expect monitor.see_at_each(open(), [29, 5]) == List.filled(2, Verdict.stop(:clock))
   expect monitor.verdict(106) == :stop(:late)
   expect monitor.see_at_each(open(), [15, 25, 35]) == [stop_holding, stop_holding, :go]
 }
@@ -87,7 +87,87 @@ test "a reason about time comes before one about the frame" {
   expect monitor.see([], 40) == :stop(:rejected(:truncated_header))
   expect monitor.verdict(39) == :stop(:clock)
   expect monitor.verdict(141) == :stop(:late)
-  expect monitor.see([], 40) == :stop(:clock)
+  expect monitor.see([], 39) == :stop(:clock)
+}
+
+// A monitor like `going`'s, from a link that repeats its frames.
+fn going_on_repeats() -> Monitor {
+  var monitor = Monitor.new(usual)
+  expect monitor.see_at_each(open(), [0, 0, 0, 20, 20]) == List.filled(5, stop_holding)
+  expect monitor.see(open(), 30) == :go
+  monitor
+}
+
+test "a repeat leaves go in place, and doesn't put off the timeout" {
+  var monitor = going_on_repeats()
+  expect monitor.see(open(), 30) == :go
+  expect monitor.verdict(130) == :go
+  expect monitor.verdict(131) == :stop(:late)
+}
+
+test "repeats don't count toward easing" {
+  var monitor = going_on_repeats()
+  expect monitor.see_at_each(ahead(1499), [40, 40]) == List.filled(2, Verdict.slow(:near(1, 1499)))
+  expect monitor.see_at_each(open(), [50, 50, 60, 60]) == List.filled(4, Verdict.slow(:holding))
+  expect monitor.see(open(), 70) == :go
+}
+
+test "a looser repeat is passed over, and the same bytes a millisecond later are a new frame" {
+  var monitor = going_on_repeats()
+  expect monitor.see(ahead(499), 40) == :stop(:near(1, 499))
+  expect monitor.see_at_each(open(), [40, 40, 40]) == List.filled(3, Verdict.stop(:near(1, 499)))
+  expect monitor.see_at_each(open(), [41, 42, 43]) == [stop_holding, stop_holding, :go]
+}
+
+test "a repeat of a rejected frame keeps its reason" {
+  var monitor = going_on_repeats()
+  expect monitor.see_at_each(open()[..20], [40, 40])
+    == List.filled(2, Verdict.stop(:rejected(:wrong_size(21, 20))))
+  expect monitor.see_at_each(open(), [50, 60, 70]) == [stop_holding, stop_holding, :go]
+}
+
+test "a repeat of a clock fault leaves it in place" {
+  var monitor = going_on_repeats()
+  expect monitor.see_at_each(open(), [29, 29]) == List.filled(2, Verdict.stop(:clock))
+  expect monitor.see_at_each(open(), [30, 31, 32]) == [stop_holding, stop_holding, :go]
+}
+
+test "repeats don't count after a late gap either" {
+  var monitor = going_on_repeats()
+  expect monitor.see_at_each(open(), [131, 131, 141, 141]) == List.filled(4, stop_holding)
+  expect monitor.see(open(), 151) == :go
+}
+
+test "a repeat that calls for something stricter becomes the verdict" {
+  var monitor = going()
+  expect monitor.see(ahead(1499), 30) == :slow(:near(1, 1499))
+  expect monitor.see(ahead(499), 30) == :stop(:near(1, 499))
+  expect monitor.see(open(), 30) == :stop(:near(1, 499))
+}
+
+test "a repeat that's blind, rejected or of another layout stops it" {
+  var blind = going(), cut = going(), moved = going()
+  expect blind.see(open_but([(3, nan)]), 30) == :stop(:blind(1, 3))
+  expect cut.see(open()[..20], 30) == :stop(:rejected(:wrong_size(21, 20)))
+  expect moved.see(raw_frame(6, [1, 4, 6], [four_meters; 6]), 30) == :stop(:other_layout)
+}
+
+test "a different repeat that's no stricter than the verdict changes nothing" {
+  var monitor = going()
+  expect monitor.see(ahead(1500), 30) == :go
+  expect monitor.see(ahead(1499), 40) == :slow(:near(1, 1499))
+  expect monitor.see(ahead(500), 40) == :slow(:near(1, 1499))
+  expect monitor.see(open(), 50) == :slow(:holding)
+  expect monitor.see(ahead(500), 50) == :slow(:holding)
+  expect monitor.see_at_each(open(), [60, 70]) == [:slow(:holding), :go]
+}
+
+test "a stricter repeat isn't one of the last frames, but easing from it takes the margin" {
+  var clear = going(), close = going()
+  expect clear.see(ahead(499), 30) == :stop(:near(1, 499))
+  expect clear.see(open(), 31) == :go
+  expect close.see(ahead(499), 30) == :stop(:near(1, 499))
+  expect close.see(ahead(599), 31) == stop_holding
 }
 
 test "a bad setup gives no monitor, and the tightest good one eases at once" {
@@ -119,8 +199,10 @@ test "the largest frames, with a count of 1,000" {
 
   var frame = frame_of(List.filled(255, List.filled(257, four_meters)))
   for time in 1..=999 { expect monitor.see(frame, time) == stop_holding }
+  expect monitor.see(frame, 999) == stop_holding
   expect monitor.see(frame, 1000) == :go
 
   frame.store_le16(frame.size - 2, infinite)
-  expect monitor.see(frame, 1001) == :stop(:blind(254, 65_534))
+  expect monitor.see_at_each(frame, [1000, 1001])
+    == List.filled(2, Verdict.stop(:blind(254, 65_534)))
 }

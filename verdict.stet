@@ -13,7 +13,7 @@ pub type Reason =
   | no_frame_yet
   // The latest frame is more than the timeout old.
   | late
-  // The question is timed before the latest frame, or that frame no later than the one before.
+  // The question is timed before the latest frame, or that frame earlier than the one before.
   | clock
   | rejected(Rejection)
   | other_layout
