@@ -150,3 +150,52 @@ spec fn are_clear(setup: Setup, arrivals: [Arrival], pace: Pace, first: Int, las
 spec fn follows_in_time(setup: Setup, arrivals: [Arrival], at: Int) -> Bool {
   0 < at < arrivals.size and arrivals[at].time - arrivals[at - 1].time <= setup.timeout
 }
+
+// Giving a frame again at the same time leaves the monitor exactly as it was, so no verdict or
+// reason changes, then or later. That holds even if other frames were given that time in between.
+pub fn a_copy_changes_nothing(
+  take monitor: Monitor,
+  frame: [u8],
+  between: [List<u8>],
+  time: Int,
+) -> ProofOnly<Bool> {
+  claim result
+
+  monitor.observe(frame, time)
+  for other in between {
+    invariant monitor.latest_time() == time
+    invariant call_of(monitor.setup, frame, 0).allows(monitor.pace())
+
+    monitor.observe(other, time)
+  }
+
+  spec before = monitor
+  monitor.observe(frame, time)
+  proof_only(identical(monitor, before))
+}
+
+// Gives two equal monitors any run of frames, after one has had a repeat with any bytes. That one's
+// verdict is never the looser, whenever they're asked.
+pub fn a_repeat_never_eases_it_sooner(
+  take without: Monitor,
+  repeat: Arrival,
+  later: [Arrival],
+  now: Int,
+) -> Bool {
+  proved require without.latest_time() == repeat.time
+
+  claim result
+
+  var repeated = copy without
+  repeated.observe(repeat.frame, repeat.time)
+  for arrival in later {
+    invariant repeated.setup == without.setup and repeated.latest_time() == without.latest_time()
+    invariant repeated.cautious_calls() == without.cautious_calls()
+    invariant without.pace().allows(repeated.pace())
+
+    without.observe(arrival.frame, arrival.time)
+    repeated.observe(arrival.frame, arrival.time)
+  }
+
+  without.verdict(now).pace().allows(repeated.verdict(now).pace())
+}
