@@ -20,12 +20,13 @@ const setup = Setup {
   timeout: 100,
 }
 
-// One cycle of the control loop. Ask even if no frame came, so that a quiet scanner is noticed.
-fn cycle(edit monitor: Monitor, received: [u8]?, now: Int) -> Verdict {
+// One cycle of the control loop. Give any waiting frames before asking, and ask even if there are
+// none, so that a quiet scanner is noticed.
+fn cycle(edit monitor: Monitor, waiting: [List<u8>], now: Int) -> Verdict {
   claim never allocates
   claim never frees
 
-  if received is some(frame) { monitor.observe(frame, now) }
+  for frame in waiting { monitor.observe(frame, now) }
   monitor.verdict(now)
 }
 
@@ -34,9 +35,9 @@ const sample: List<u8> = [3, 0, 2, 1, 0, 3, 0, 0x00, 0x3c, 0x00, 0x42, 0x00, 0x4
 
 test "the robot goes after two clear frames, and stops when they stop coming" {
   var monitor = Monitor.new(setup)
-  expect cycle(edit monitor, sample, 10) == :stop(:holding)
-  expect cycle(edit monitor, sample, 20) == :go
-  expect cycle(edit monitor, none, 121) == :stop(:late)
+  expect cycle(edit monitor, [sample, sample], 10) == :stop(:holding)  // A repeat isn't counted.
+  expect cycle(edit monitor, [sample], 20) == :go
+  expect cycle(edit monitor, [], 121) == :stop(:late)
 }
 ```
 
@@ -55,15 +56,15 @@ don't match the sectors in number, a stop limit is under 1, a slow limit is unde
 the margin is negative, or the count or timeout is under 1.
 
 Give `observe` each frame's bytes, with the time by your own clock. Ask for the `verdict` at any
-time, which changes nothing. From strictest to loosest it's stop, slow or go, and `pace()` gives
-that without the reason.
+time, which changes nothing, so a late stop isn't remembered. **Give any waiting frames before
+asking,** or you may get a late stop that they then undo. From strictest to loosest the verdict is
+stop, slow or go, and `pace()` gives that without the reason.
 
 1. A frame calls for stop if any sector's distance is under its stop limit, else slow if any is
    under its slow limit, else go. Its *cautious call* is the same, with the margin added to every
    limit.
-2. Both calls are stop if the frame is rejected, has other sector ends than expected, or is timed no
-   later than the frame before it. Later times are still measured from such a frame. So time each
-   frame as it arrives: two that are given the same millisecond stop the robot.
+2. Both calls are stop if the frame is rejected, has other sector ends than expected, or is timed
+   earlier than the frame before it. Later times are still measured from such a frame.
 3. A call stricter than the verdict becomes the verdict at once.
 4. Otherwise, the verdict eases to the strictest cautious call of the last *count* frames, if that's
    looser. With fewer frames than that, it doesn't ease.
@@ -71,15 +72,24 @@ that without the reason.
    frame, or before that frame's time.
 6. A frame that comes more than the timeout after the one before finds the monitor as new, and
    counts as its first.
+7. A frame that's timed exactly the same as the one before is a *repeat*, and any number may follow
+   a frame. A repeat isn't one of the last *count* frames, and never eases the verdict. Rule 3 still
+   applies to it. Otherwise it's passed over, so the verdict and its reason stay as they were.
+
+So if your link delivers a frame twice, give both copies the same time, and the second changes
+nothing. Only the time makes a repeat. A copy that's timed a millisecond later is a new frame, and
+of different frames that share a time, only the first is counted, though any can slow or stop the
+robot.
 
 Stop and slow hold the first `Reason` that applies, which you can match on or print. Sectors and
-beams are numbered from 0, within the frame.
+beams are numbered from 0, within the frame. Here the latest frame is the last one that wasn't
+passed over.
 
 | Reason | When |
 |-|-|
 | `no_frame_yet` | The monitor hasn't been given a frame |
 | `late` | The latest frame is more than the timeout old |
-| `clock` | The question is timed before the latest frame, or that frame no later than the one before |
+| `clock` | The question is timed before the latest frame, or that frame earlier than the one before |
 | `rejected(rejection)` | The latest frame was rejected |
 | `other_layout` | The latest frame has other sector ends |
 | `blind(sector, beam)` | The lowest sector that calls for this verdict has a NaN, infinite or dropped beam, and this is its first |
@@ -140,13 +150,16 @@ For any bytes that `decode` is given:
 For a monitor, with any setup, bytes and times:
 - A setup is accepted exactly when it has 1 to 255 ends that rise from at least 1 to at most 65,535,
   and none of the other faults above. A `Refusal` names a fault that it really has.
-- The verdict follows the six rules, and its reason is the first that applies, with the right
+- The verdict follows the seven rules, and its reason is the first that applies, with the right
   numbers.
 - The verdict is stop unless the latest frame is fresh, well formed and of the expected layout. It's
   never slow or go if one of that frame's beams is blind or under its stop limit, and never go if
-  one is under its slow limit.
+  one is under its slow limit. That holds even if the frame is a repeat.
 - Over any run of frames whose times rise, the verdict eases when the last *count* of them, with no
   late gap, all allow it by the margin, and never sooner.
+- Giving the same frame again at the same time changes no verdict or reason, then or later.
+- Whatever a repeat's bytes, and whatever frames follow, the verdict is never looser than it would
+  have been without that repeat.
 - Giving a frame and asking never allocate, free, panic or loop forever.
 
 The compiler checks the use of the heap for this package's own code, and not for JavaScript. To
