@@ -164,6 +164,8 @@ pub fn a_copy_changes_nothing(
   monitor.observe(frame, time)
   for other in between {
     invariant monitor.latest_time() == time
+
+    // Repeats only tighten the pace, so the copy can't call for anything stricter.
     invariant call_of(monitor.setup, frame, 0).allows(monitor.pace())
 
     monitor.observe(other, time)
@@ -191,6 +193,8 @@ pub fn a_repeat_never_eases_it_sooner(
   for arrival in later {
     invariant repeated.setup == without.setup and repeated.latest_time() == without.latest_time()
     invariant repeated.cautious_calls() == without.cautious_calls()
+
+    // The two count the same frames, so a pace that starts no looser stays no looser.
     invariant without.pace().allows(repeated.pace())
 
     without.observe(arrival.frame, arrival.time)
