@@ -149,30 +149,39 @@ For any bytes that `decode` is given:
 
 For a monitor, with any setup, bytes and times:
 - A setup is accepted exactly when it has 1 to 255 ends that rise from at least 1 to at most 65,535,
-  and none of the other faults above. A `Refusal` names a fault that it really has.
-- The verdict follows the seven rules, and its reason is the first that applies, with the right
-  numbers.
+  and none of the other faults listed under "The monitor". A `Refusal` names a fault that the setup
+  really has.
+- The verdict follows the seven rules under "The monitor", and its reason is the first that applies,
+  with the right numbers.
 - The verdict is stop unless the latest frame is fresh, well formed and of the expected layout. It's
   never slow or go if one of that frame's beams is blind or under its stop limit, and never go if
   one is under its slow limit. That holds even if the frame is a repeat.
-- Over any run of frames whose times rise, the verdict eases when the last *count* of them, with no
-  late gap, all allow it by the margin, and never sooner.
-- Giving the same frame again at the same time changes no verdict or reason, then or later.
+- If each frame is timed later than the one before, the verdict eases when the last *count* frames,
+  with no late gap, all allow it by the margin, and never sooner. **Repeats are left out of that
+  count, even those that show an obstacle.** So after a repeat stops the robot, one clear frame can
+  give go again.
+- Giving the same frame again at the same time changes no verdict or reason, then or later, provided
+  that no frame with another time came in between.
 - Whatever a repeat's bytes, and whatever frames follow, the verdict is never looser than it would
   have been without that repeat.
 - Giving a frame and asking never allocate, free, panic or loop forever.
 
-The compiler checks the use of the heap for this package's own code, and not for JavaScript. To
-cover your control loop too, put `claim never allocates` and `claim never frees` on it, as the
-examples above do, which test/importer.sh checks in a project of its own. Printing a `Rejection` or
-a `Verdict` does allocate.
+What the proofs don't cover:
+- **Your clock.** A frame is fresh or late only by the times that you give. If your clock sticks,
+  nothing becomes late, and go can last even though the scanner has gone quiet. A frame that waited
+  in a queue is as fresh as the time that you give it.
+- **The scanner and the link.** Each range is taken as exact, so a scanner that rounds up isn't
+  noticed. Nor is an old frame or a damaged range. If a damaged sector end leaves the frame well
+  formed, a monitor notices it, but `decode` doesn't.
+- **Your controller.** The proofs end at `millimeters()` or the verdict, and use of the heap is
+  checked for this package, not for a program that imports it. To check yours, put
+  `claim never allocates` and `claim never frees` on its control loop, as the examples above do.
+  test/importer.sh checks those in a project of their own. Printing a `Rejection` or a `Verdict`
+  does allocate.
+- **The heap in a JavaScript build,** where its use isn't checked.
+- **How long a call takes.**
 
-The proofs start at the bytes and the times that you give, and end at `millimeters()` or the
-verdict. They take each range as exact, so any rounding in the scanner isn't covered, and nor is
-what a controller does with the answer. An old frame decodes like any other. So does one with a
-damaged range, or with a damaged sector end that leaves it well formed, though a monitor notices
-that end. The proofs assume the claims of Stet's standard library, and say nothing about how long a
-call takes. None rests on a check at run time.
+The proofs assume the claims of Stet's standard library. None rests on a check at run time.
 
 ## What's only tested
 - The proofs work out a range's value from its bits by their own formula. That it agrees with
