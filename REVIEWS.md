@@ -41,3 +41,42 @@ from go, with the latest frame at 30, unless it says otherwise.
 5. **A copy is only harmless if it comes at once.** One open frame and its copies at 0, 1 and 2 take
    a new monitor to go. A copy that keeps its own time but comes after a newer frame (40, 50, 40)
    gives stop, clock. The ticket asks for both.
+
+## 2027-01-07, of c9ee030
+**No bug found.**
+
+### What I tried
+I looked where the review above didn't: at other builds, at the heap and the caller's buffer while
+the code runs, and at what an importer can do.
+- **From C,** as a release, as a `--min` build, and with the version of `decode` for processors
+  without AVX2. Each got a million frames, on four threads with their own monitors, and agreed with
+  C's own 16-bit floats. A fifth of the frames had the wrong length. They lay at odd addresses or
+  against unreadable pages, and were overwritten before the last question. Decoding, giving and
+  asking made no call to `malloc` or `free`, and valgrind found nothing in 8,000 frames.
+- **As JavaScript and as Wasm,** with all 65,536 ranges in sectors of seven widths, and 360,000
+  frames through monitors, with times around 2^31, 2^32 and ±2^53. Each distance and printed verdict
+  agreed with a model of README.md's rules.
+- **As an importer.** README.md's examples can also be proved never to panic and to end. A caller
+  can't edit a `Distances` or a monitor's count of clear frames. Copies of a monitor, or of its
+  setup, don't affect each other.
+- `stet release --scripts` passes on a fresh clone.
+
+I didn't run it on an ARM processor, or measure the heap in JavaScript.
+
+### For the owner to decide
+These also follow README.md or NOTES.md, and I saw each one. They have the setup and the start of
+the five above.
+
+6. **A clock that wraps or steps back can give go with a dead scanner.** No frame comes after 30,
+   and the controller's clock is a 16-bit count of milliseconds. The verdict is stop, late at 131.
+   But each time that the clock wraps, every 65.5 seconds, it's go again from 30 to 130. A clock
+   that's set back by a second does the same once. That's because asking changes nothing. README.md
+   warns of a clock that sticks, but doesn't say to use one that never wraps or goes back.
+7. **A setup that can never give go is accepted, and its reason doesn't say so.** With a margin of
+   70,000,000, which no range can reach, nearly 1,000 open frames leave a new monitor at stop,
+   holding. A timeout that's just under the scanner's period does the same: open frames 101 ms apart
+   each give stop, holding. With a count of 1, those frames give stop, late and then go, every time.
+
+I also tried the link's gaps, which the owner has settled. One flipped bit turns stop at 250 mm into
+go, and three replayed open frames clear an obstacle. A monitor stops for a moved sector end, while
+`decode` reports the obstacle in the neighboring sector.
