@@ -170,6 +170,21 @@ test "a stricter repeat isn't one of the last frames, but easing from it takes t
   expect close.see(ahead(599), 31) == stop_holding
 }
 
+// A monitor that an obstacle stopped at 40, and that has had open frames at 50 and 60.
+fn holding() -> Monitor {
+  var monitor = going()
+  expect monitor.see(ahead(499), 40) == :stop(:near(1, 499))
+  expect monitor.see_at_each(open(), [50, 60]) == [stop_holding, stop_holding]
+  monitor
+}
+
+test "while it holds, the first repeat that calls for the verdict gives the reason" {
+  var monitor = holding()
+  for frame in [ahead(100), ahead(50), open()] {
+    expect monitor.see(frame, 60) == :stop(:near(1, 100))
+  }
+}
+
 test "a bad setup gives no monitor, and the tightest good one eases at once" {
   expect Monitor.new(Setup { ..usual, count: 0 }) fails :count_under_one
 
