@@ -36,7 +36,7 @@ fn Sent.distance(self, sector: Int) -> Int {
 }
 
 // `frames` and `cautious_calls` go back to when the monitor was last new. A repeat has no cautious
-// call, and is only among the frames if it tightened the verdict.
+// call.
 type Model {
   setup: Setup,
   frames: List<Sent> = [],
@@ -44,24 +44,31 @@ type Model {
   verdict: Int = stop,
 }
 
-fn Model.fault_of_latest(self) -> Reason? {
-  latest = @frames[@frames.size - 1]
-  if @frames.size > 1 and latest.time < @frames[@frames.size - 2].time { return :clock }
-  size = latest.bytes().size
-  if latest.is_cut { return :rejected(:wrong_size(size + 1, size)) }
-  if latest.ends != @setup.ends { :other_layout } else { none }
+// The positions of the frames in a row that share the latest time.
+fn Model.latest(self) -> List<Int> {
+  time = @frames[@frames.size - 1].time
+  first = (@frames.find_last_where(sent => sent.time != time) else -1) + 1
+  List.filled_by(@frames.size - first, i => first + i)
 }
 
-fn Model.sector_calls(self, margin: Int) -> List<Int> {
+fn Model.fault(self, at: Int) -> Reason? {
+  sent = @frames[at]
+  if at > 0 and sent.time < @frames[at - 1].time { return :clock }
+  size = sent.bytes().size
+  if sent.is_cut { return :rejected(:wrong_size(size + 1, size)) }
+  if sent.ends != @setup.ends { :other_layout } else { none }
+}
+
+fn Model.sector_calls(self, at: Int, margin: Int) -> List<Int> {
   List.filled_by(@setup.ends.size, sector => {
-    distance = @frames[@frames.size - 1].distance(sector)
+    distance = @frames[at].distance(sector)
     if distance < @setup.stop_limits[sector] + margin { return stop }
     if distance < @setup.slow_limits[sector] + margin { slow } else { go }
   })
 }
 
-fn Model.call(self, margin: Int) -> Int {
-  if @fault_of_latest() is not none { stop } else { strictest(@sector_calls(margin)) }
+fn Model.call(self, at: Int, margin: Int) -> Int {
+  if @fault(at) is not none { stop } else { strictest(@sector_calls(at, margin)) }
 }
 
 fn strictest(calls: [Int]) -> Int { calls.min() else panic("there's a call") }
@@ -69,7 +76,7 @@ fn strictest(calls: [Int]) -> Int { calls.min() else panic("there's a call") }
 fn Model.give(edit self, take sent: Sent) {
   if @frames.last() is some(before) and sent.time == before.time {
     @frames.push(sent)
-    if @call(0) < @verdict { @verdict = @call(0) } else { _ = @frames.pop() }
+    @verdict = min(@verdict, @call(@frames.size - 1, 0))
     return
   }
 
@@ -78,9 +85,10 @@ fn Model.give(edit self, take sent: Sent) {
   }
 
   @frames.push(sent)
-  @cautious_calls.push(@call(@setup.margin))
-  if @call(0) < @verdict {
-    @verdict = @call(0)
+  call = @call(@frames.size - 1, 0)
+  @cautious_calls.push(@call(@frames.size - 1, @setup.margin))
+  if call < @verdict {
+    @verdict = call
   } else if @cautious_calls.size >= @setup.count {
     @verdict = max(@verdict, strictest(@cautious_calls.last_items(@setup.count)))
   }
@@ -91,17 +99,20 @@ fn Model.ask(self, now: Int) -> Verdict {
   if now > latest.time + @setup.timeout { return :stop(:late) }
   if now < latest.time { return :stop(:clock) }
   if @verdict == go { return :go }
-  if @verdict == slow { :slow(@reason(latest)) } else { :stop(@reason(latest)) }
+  if @verdict == slow { :slow(@reason()) } else { :stop(@reason()) }
 }
 
-fn Model.reason(self, latest: Sent) -> Reason {
-  if @fault_of_latest() is some(fault) { return fault }
-  sector = @sector_calls(0).find(@verdict) else return :holding
-  if latest.beams(sector).first_where(beam => latest.is_blind(beam)) is some(beam) {
+fn Model.reason(self) -> Reason {
+  latest = @latest()
+  first = latest.first_where(at => @call(at, 0) == @verdict) else return :holding
+  if @fault(first) is some(fault) { return fault }
+  sent = @frames[first]
+  sector = @sector_calls(first, 0).find(@verdict) else panic("a sector calls for it")
+  if sent.beams(sector).first_where(beam => sent.is_blind(beam)) is some(beam) {
     return :blind(sector, beam)
   }
 
-  :near(sector, u32(latest.distance(sector)))
+  :near(sector, u32(sent.distance(sector)))
 }
 
 // Gives both a frame, and asks both on each side of the times that it's fresh for.

@@ -1,7 +1,7 @@
 // The harms that decoding and the monitor must never do, from the robot's side. The first two say
 // nothing of which sector a beam is in, so they'd catch a beam that fell between two.
 
-import ./calls { call_of }
+import ./calls { call_of, has_right_reason }
 import ./layout {
   beam_count, ends_at, is_well_formed, range_of, sector_count, sector_end, sector_start,
 }
@@ -149,6 +149,21 @@ spec fn are_clear(setup: Setup, arrivals: [Arrival], pace: Pace, first: Int, las
 
 spec fn follows_in_time(setup: Setup, arrivals: [Arrival], at: Int) -> Bool {
   0 < at < arrivals.size and arrivals[at].time - arrivals[at - 1].time <= setup.timeout
+}
+
+// Gives a monitor frames that share a time. The first that calls for the verdict gives the reason,
+// so "holding" never hides what keeps the robot back.
+pub fn holding_hides_nothing(take monitor: Monitor, frames: [List<u8>], time: Int) -> Verdict {
+  proved require frames.size > 0, monitor.latest_time() is not some(then) or then < time
+
+  spec setup = (old monitor).setup
+  claim match frames.find_where(frame => call_of(setup, frame, 0) == result.pace()) {
+    some(first) => has_right_reason(result, setup, frames[first])
+    none => result is :stop(:holding) | :slow(:holding)
+  }
+
+  for frame in frames { monitor.observe(frame, time) }
+  monitor.verdict(time)
 }
 
 // Giving a frame again at the same time leaves the monitor exactly as it was, so no verdict or
