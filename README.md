@@ -74,7 +74,7 @@ stop, slow or go, and `pace()` gives that without the reason.
    counts as its first.
 7. A frame that's timed exactly the same as the one before is a *repeat*, and any number may follow
    a frame. A repeat isn't one of the last *count* frames, and never eases the verdict. Rule 3 still
-   applies to it. Otherwise it's passed over, so the verdict and its reason stay as they were.
+   applies to it.
 
 So if your link delivers a frame twice, give both copies the same time, and the second changes
 nothing. Only the time makes a repeat. A copy that's timed a millisecond later is a new frame, and
@@ -82,8 +82,8 @@ of different frames that share a time, only the first is counted, though any can
 robot.
 
 Stop and slow hold the first `Reason` that applies, which you can match on or print. Sectors and
-beams are numbered from 0, within the frame. Here the latest frame is the last one that wasn't
-passed over.
+beams are numbered from 0, within the frame. Of the frames that share the latest time, the first
+that calls for the verdict gives the reason, and counts here as the latest frame.
 
 | Reason | When |
 |-|-|
@@ -94,7 +94,7 @@ passed over.
 | `other_layout` | The latest frame has other sector ends |
 | `blind(sector, beam)` | The lowest sector that calls for this verdict has a NaN, infinite or dropped beam, and this is its first |
 | `near(sector, distance)` | That sector has no such beam |
-| `holding` | The latest frame calls for something looser |
+| `holding` | Every frame at the latest time calls for something looser |
 
 ## Plain decoding
 `decode` needs no setup, and accepts any layout of sectors.
@@ -152,7 +152,7 @@ For a monitor, with any setup, bytes and times:
   and none of the other faults listed under "The monitor". A `Refusal` names a fault that the setup
   really has.
 - The verdict follows the seven rules under "The monitor", and its reason is the first that applies,
-  with the right numbers.
+  with the right numbers. It's never `holding` if a frame at the latest time calls for the verdict.
 - The verdict is stop unless the latest frame is fresh, well formed and of the expected layout. It's
   never slow or go if one of that frame's beams is blind or under its stop limit, and never go if
   one is under its slow limit. That holds even if the frame is a repeat.

@@ -13,7 +13,8 @@ pub type Monitor { pub readonly setup: Setup, latest: Latest?, easing: Easing }
   claim if @latest is none { @easing.pace is :stop and @easing.cautious_calls.size == 0 }
   claim if @latest is some(latest) { latest.call.pace().allows(@easing.pace) }
 
-// All that's kept of the latest frame that wasn't passed over, so its buffer can be reused.
+// All that's kept of the frames at the latest time, so their buffers can be reused. The call is the
+// first of their strictest.
 type Latest { time: Int, call: Verdict }
 
 // Returns a monitor that has had no frame yet, or fails with the setup's first fault.
@@ -28,7 +29,7 @@ pub fn Monitor.new(take setup: Setup) -> Monitor fails Refusal {
 
 // Gives the monitor a frame's bytes, whatever they are, and the time that it came. A frame that's
 // timed the same as the one before is a repeat, which is passed over unless it calls for something
-// stricter than the verdict.
+// stricter than the others at that time.
 pub fn Monitor.observe(edit self, frame: [u8], time: Int) {
   spec previous = (old self).latest_time()
   spec is_new = previous is not some(then) or time > then + old @setup.timeout
@@ -42,7 +43,7 @@ pub fn Monitor.observe(edit self, frame: [u8], time: Int) {
   }
 
   spec pace_before = if is_new { Pace.stop } else { (old self).pace() }
-  spec is_passed_over = is_repeat and call.allows(pace_before)
+  spec is_passed_over = is_repeat and call.allows((old self).call().pace())
 
   claim @setup == old @setup and @latest_time() == time
 
@@ -50,7 +51,7 @@ pub fn Monitor.observe(edit self, frame: [u8], time: Int) {
   // from its calls, and from those since the last late gap.
   claim if is_repeat {
     @cautious_calls() == (old self).cautious_calls()
-      and @pace() == if is_passed_over { pace_before } else { call }
+      and @pace() == if call.allows(pace_before) { pace_before } else { call }
   } else {
     @cautious_calls() == (if is_new { [] } else { (old self).cautious_calls() }) + [cautious]
       and @pace() == next_pace(pace_before, call, @cautious_calls(), @setup.count)
@@ -64,11 +65,15 @@ pub fn Monitor.observe(edit self, frame: [u8], time: Int) {
   claim if is_passed_over {
     identical(self, old self)
   } else if not is_in_order {
-    @verdict(time) == :stop(:clock)
-  } else if @pace() == call {
-    has_right_reason(@verdict(time), @setup, frame)
+    @call() == :stop(:clock)
   } else {
-    call.allows(@pace()) and @verdict(time) is :stop(:holding) | :slow(:holding)
+    @call().pace() == call and has_right_reason(@call(), @setup, frame)
+  }
+
+  claim if @pace() == @call().pace() {
+    @verdict(time) == @call()
+  } else {
+    @call().pace().allows(@pace()) and @verdict(time) is :stop(:holding) | :slow(:holding)
   }
 
   claim never allocates
@@ -84,10 +89,10 @@ pub fn Monitor.observe(edit self, frame: [u8], time: Int) {
     calls.of_frame(@setup, frame)
   }
 
-  if @latest?.time == time {
+  if @latest is some(latest) and latest.time == time {
     // Two different frames can be given the same time, and the second may show an obstacle.
-    if made.plain.pace().allows(@easing.pace) { return }
-    @easing.tighten(made.plain.pace())
+    if made.plain.pace().allows(latest.call.pace()) { return }
+    if not made.plain.pace().allows(@easing.pace) { @easing.tighten(made.plain.pace()) }
   } else {
     @easing.record(made.plain.pace(), made.cautious)
   }
@@ -126,5 +131,6 @@ fn Monitor.is_late(self, time: Int) -> Bool {
 // The monitor as claims see it. The pace is that of the verdict while the latest frame is fresh,
 // and the calls go back to when the monitor was last new.
 pub spec fn Monitor.latest_time(self) -> Int? { @latest?.time }
+pub spec fn Monitor.call(self) -> Verdict { @latest?.call else :stop(:no_frame_yet) }
 pub spec fn Monitor.pace(self) -> Pace { @easing.pace }
 pub spec fn Monitor.cautious_calls(self) -> [Pace] { @easing.cautious_calls }

@@ -152,13 +152,13 @@ test "a repeat that's blind, rejected or of another layout stops it" {
   expect moved.see(raw_frame(6, [1, 4, 6], [four_meters; 6]), 30) == :stop(:other_layout)
 }
 
-test "a different repeat that's no stricter than the verdict changes nothing" {
+test "a different repeat that's no stricter than the verdict leaves the pace as it was" {
   var monitor = going()
   expect monitor.see(ahead(1500), 30) == :go
   expect monitor.see(ahead(1499), 40) == :slow(:near(1, 1499))
   expect monitor.see(ahead(500), 40) == :slow(:near(1, 1499))
   expect monitor.see(open(), 50) == :slow(:holding)
-  expect monitor.see(ahead(500), 50) == :slow(:holding)
+  expect monitor.see(ahead(500), 50) == :slow(:near(1, 500))
   expect monitor.see_at_each(open(), [60, 70]) == [:slow(:holding), :go]
 }
 

@@ -162,7 +162,28 @@ pub fn holding_hides_nothing(take monitor: Monitor, frames: [List<u8>], time: In
     none => result is :stop(:holding) | :slow(:holding)
   }
 
-  for frame in frames { monitor.observe(frame, time) }
+  // The monitor keeps the call of the first of the strictest frames so far.
+  spec var kept = 0
+  for at, frame in frames {
+    spec call = monitor.call()
+
+    invariant monitor.setup == setup
+    invariant if at == 0 {
+      kept == 0 and (monitor.latest_time() is not some(then) or then < time)
+    } else {
+      monitor.latest_time() == time
+        and 0 <= kept < at
+        and call.pace() == call_of(setup, frames[kept], 0)
+        and has_right_reason(call, setup, frames[kept])
+    }
+
+    invariant every done in 0..at { call_of(setup, frames[done], 0).allows(call.pace()) }
+    invariant every done in 0..kept { call_of(setup, frames[done], 0) != call.pace() }
+
+    spec kept = if at > 0 and call_of(setup, frame, 0).allows(call.pace()) { kept } else { at }
+    monitor.observe(frame, time)
+  }
+
   monitor.verdict(time)
 }
 
@@ -180,8 +201,8 @@ pub fn a_copy_changes_nothing(
   for other in between {
     invariant monitor.latest_time() == time
 
-    // Repeats only tighten the pace, so the copy can't call for anything stricter.
-    invariant call_of(monitor.setup, frame, 0).allows(monitor.pace())
+    // Repeats only tighten the call, so the copy can't call for anything stricter.
+    invariant call_of(monitor.setup, frame, 0).allows(monitor.call().pace())
 
     monitor.observe(other, time)
   }

@@ -7,8 +7,9 @@ must not panic
 
 pub type Verdict = stop(Reason) | slow(Reason) | go
 
-// Why the verdict isn't go. It's the first of these that applies. Sectors and beams are numbered
-// from 0, within the frame.
+// Why the verdict isn't go. It's the first of these that applies. Of the frames that share the
+// latest time, it's about the first that calls for the verdict. Sectors and beams are numbered from
+// 0, within the frame.
 pub type Reason =
   | no_frame_yet
   // The latest frame is more than the timeout old.
@@ -21,7 +22,7 @@ pub type Reason =
   // infinite or dropped beam, and `beam` is its first.
   | blind(sector: Int, beam: Int)
   | near(sector: Int, distance: Millimeters)
-  // The latest frame calls for something looser, but the verdict hasn't eased yet.
+  // Every frame at the latest time calls for something looser, but the verdict hasn't eased yet.
   | holding
 
 // A verdict without its reason, from strictest to loosest.
