@@ -1,5 +1,5 @@
 import ./frames { frame_of, raw_frame }
-import ./scanframe { decode }
+import ./scanframe { Reason, decode }
 import ./usual { ahead, dropped, four_meters, infinite, mm, nan, open, open_but, usual }
 
 const stop_holding: Verdict = :stop(:holding)
@@ -182,6 +182,56 @@ test "while it holds, the first repeat that calls for the verdict gives the reas
   var monitor = holding()
   for frame in [ahead(100), ahead(50), open()] {
     expect monitor.see(frame, 60) == :stop(:near(1, 100))
+  }
+}
+
+test "after a repeat stops it, it holds for the whole count" {
+  (repeat, reason) = each(
+    (ahead(499), Reason.near(1, 499)),
+    (copy open()[..20], Reason.rejected(:wrong_size(21, 20))),
+    (open_but([(2, nan)]), Reason.blind(1, 2)),
+    (raw_frame(6, [2, 3, 6], [four_meters; 6]), Reason.other_layout),
+  )
+
+  var monitor = going()
+  expect monitor.see(open(), 40) == :go
+  expect monitor.see(repeat, 40) == :stop(reason)
+  expect monitor.see_at_each(open(), [41, 42, 43]) == [stop_holding, stop_holding, :go]
+}
+
+test "after a repeat slows it, it holds for the whole count" {
+  var monitor = going()
+  expect monitor.see(open(), 40) == :go
+  expect monitor.see(ahead(1499), 40) == :slow(:near(1, 1499))
+  expect monitor.see_at_each(open(), [41, 42, 43]) == [:slow(:holding), :slow(:holding), :go]
+}
+
+test "a repeat within the margin starts the count again" {
+  var monitor = holding()
+  expect monitor.see(ahead(550), 60) == stop_holding
+  expect monitor.see_at_each(open(), [70, 80, 90]) == [stop_holding, stop_holding, :go]
+}
+
+test "a repeat takes back an easing at its own time, as if it had come first" {
+  var second = holding(), first = holding()
+  expect [second.see(open(), 70), second.see(ahead(550), 70)] == [:go, stop_holding]
+  expect [first.see(ahead(550), 70), first.see(open(), 70)] == [stop_holding, stop_holding]
+  expect second.see_at_each(open(), [80, 90, 100]) == [stop_holding, stop_holding, :go]
+  expect first.see_at_each(open(), [80, 90, 100]) == [stop_holding, stop_holding, :go]
+}
+
+test "a repeat within the margin doesn't tighten it" {
+  var monitor = going()
+  expect monitor.see(open(), 40) == :go
+  expect monitor.see(ahead(1550), 40) == :go
+  expect monitor.see(open(), 50) == :go
+}
+
+test "a cable that delivers damaged copies keeps it stopped" {
+  var monitor = going()
+  for (time, verdict) in [(40, Verdict.go), (50, stop_holding), (60, stop_holding)] {
+    expect monitor.see(open(), time) == verdict
+    expect monitor.see(open()[..20], time) == :stop(:rejected(:wrong_size(21, 20)))
   }
 }
 
