@@ -35,12 +35,14 @@ fn Sent.distance(self, sector: Int) -> Int {
     else panic("a sector has a beam")
 }
 
-// `frames` and `cautious_calls` go back to when the monitor was last new. A repeat has no cautious
-// call.
+// `frames` and `cautious_calls` go back to when the monitor was last new. Frames in a row that
+// share a time have one cautious call, and `verdict_before` is from before the latest of those
+// rows.
 type Model {
   setup: Setup,
   frames: List<Sent> = [],
   cautious_calls: List<Int> = [],
+  verdict_before: Int = stop,
   verdict: Int = stop,
 }
 
@@ -74,19 +76,20 @@ fn Model.call(self, at: Int, margin: Int) -> Int {
 fn strictest(calls: [Int]) -> Int { calls.min() else panic("there's a call") }
 
 fn Model.give(edit self, take sent: Sent) {
-  if @frames.last() is some(before) and sent.time == before.time {
-    @frames.push(sent)
-    @verdict = min(@verdict, @call(@frames.size - 1, 0))
-    return
-  }
-
   if @frames.last() is some(before) and sent.time > before.time + @setup.timeout {
     self = Model { setup: @setup }
   }
 
+  // A repeat undoes the frames at its time, and they're all taken again as one.
+  if @frames.last()?.time == sent.time {
+    _ = @cautious_calls.pop()
+    @verdict = @verdict_before
+  }
+
+  @verdict_before = @verdict
   @frames.push(sent)
-  call = @call(@frames.size - 1, 0)
-  @cautious_calls.push(@call(@frames.size - 1, @setup.margin))
+  call = strictest(@latest().map(at => @call(at, 0)))
+  @cautious_calls.push(strictest(@latest().map(at => @call(at, @setup.margin))))
   if call < @verdict {
     @verdict = call
   } else if @cautious_calls.size >= @setup.count {
@@ -146,6 +149,11 @@ test "every run of five frames of seven kinds agrees with the model" {
 
 test "every run of five frames with repeats of each call agrees with the model" {
   kinds = [(499, 1), (1499, 1), (1600, 1), (499, 0), (1499, 0), (1600, 0), (1600, -1)]
+  compare_every_run_of_five(Setup { ..usual, count: each(1, 2, 3) }, kinds)
+}
+
+test "every run of five frames with repeats within the margin agrees with the model" {
+  kinds = [(599, 1), (1599, 1), (1600, 1), (599, 0), (1599, 0), (1600, 0), (1600, 101)]
   compare_every_run_of_five(Setup { ..usual, count: each(1, 2, 3) }, kinds)
 }
 

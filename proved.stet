@@ -84,71 +84,100 @@ fn verdict_after(take monitor: Monitor, frame: [u8], time: Int, now: Int) -> Ver
   monitor.verdict(now)
 }
 
-pub data Arrival { frame: List<u8>, time: Int }
+// Frames in a row that share a time.
+pub data Batch { frames: List<List<u8>>, time: Int }
 
-// Gives a new monitor any run of frames, and returns whether each one's verdict allowed this pace.
-// The robot is never kept waiting once enough frames are clear, and never speeds up before then.
-pub fn it_eases_on_time(setup: Setup, arrivals: [Arrival], pace: Pace) -> List<Bool> fails Refusal {
+// Gives a new monitor any run of batches, and returns whether the verdict after each allowed this
+// pace. The robot is never kept waiting once every frame at enough times is clear, and never speeds
+// up before then. A run can end partway through a time's frames, so this covers those verdicts too.
+pub fn it_eases_on_time(setup: Setup, batches: [Batch], pace: Pace) -> List<Bool> fails Refusal {
   proved require is_valid(setup), pace is not :stop
-  proved require every at in 1..arrivals.size { arrivals[at - 1].time < arrivals[at].time }
+  proved require every batch in batches { batch.frames.size > 0 }
+  proved require every at in 1..batches.size { batches[at - 1].time < batches[at].time }
 
-  claim succeeds and result.size == arrivals.size
-  claim succeeds and every at in 0..arrivals.size { is_on_time(setup, arrivals, pace, result, at) }
+  claim succeeds and result.size == batches.size
+  claim succeeds and every at in 0..batches.size { is_on_time(setup, batches, pace, result, at) }
 
   var monitor = Monitor.new(setup), allowed = List<Bool>()
-  for at, arrival in arrivals {
+  for at, batch in batches {
     spec calls = monitor.cautious_calls()
     spec first = at - calls.size
 
     invariant monitor.setup == setup and allowed.size == at and first >= 0
-    invariant every done in 0..at { is_on_time(setup, arrivals, pace, allowed, done) }
+    invariant every done in 0..at { is_on_time(setup, batches, pace, allowed, done) }
     invariant if at == 0 {
       monitor.latest_time() is none
     } else {
-      monitor.latest_time() == arrivals[at - 1].time
+      monitor.latest_time() == batches[at - 1].time
         and allowed[at - 1] == monitor.pace().allows(pace)
     }
 
-    // The monitor's calls are those of the frames since the last late gap.
-    invariant at == 0 or first < at and not follows_in_time(setup, arrivals, first)
-    invariant every done in first + 1..at { follows_in_time(setup, arrivals, done) }
+    // The monitor's calls are those of the batches since the last late gap.
+    invariant at == 0 or first < at and not follows_in_time(setup, batches, first)
+    invariant every done in first + 1..at { follows_in_time(setup, batches, done) }
     invariant every done in first..at {
-      calls[done - first] == call_of(setup, arrivals[done].frame, setup.margin)
+      calls[done - first].allows(pace) == all_allow(setup, batches[done].frames, setup.margin, pace)
     }
 
-    monitor.observe(arrival.frame, arrival.time)
-    allowed.push(monitor.verdict(arrival.time).pace().allows(pace))
+    give_all(edit monitor, batch.frames, batch.time)
+    allowed.push(monitor.verdict(batch.time).pace().allows(pace))
   }
 
   allowed
 }
 
-spec fn is_on_time(
-  setup: Setup,
-  arrivals: [Arrival],
-  pace: Pace,
-  allowed: [Bool],
-  at: Int,
-) -> Bool {
-  require 0 <= at < allowed.size, at < arrivals.size
+spec fn is_on_time(setup: Setup, batches: [Batch], pace: Pace, allowed: [Bool], at: Int) -> Bool {
+  require 0 <= at < allowed.size, at < batches.size
 
-  if are_clear(setup, arrivals, pace, at + 1 - setup.count, at) { return allowed[at] }
-  not allowed[at] or follows_in_time(setup, arrivals, at) and allowed[at - 1]
+  if are_clear(setup, batches, pace, at + 1 - setup.count, at) { return allowed[at] }
+  not allowed[at] or follows_in_time(setup, batches, at) and allowed[at - 1]
 }
 
-// Whether these frames all allow a pace by the margin, with no late gap between them.
-spec fn are_clear(setup: Setup, arrivals: [Arrival], pace: Pace, first: Int, last: Int) -> Bool {
-  require last < arrivals.size
+// Whether all the frames of these batches allow a pace by the margin, with no late gap.
+spec fn are_clear(setup: Setup, batches: [Batch], pace: Pace, first: Int, last: Int) -> Bool {
+  require last < batches.size
 
   first >= 0
-    and (every at in first..=last {
-      call_of(setup, arrivals[at].frame, setup.margin).allows(pace)
-    })
-    and every at in first + 1..=last { follows_in_time(setup, arrivals, at) }
+    and (every at in first..=last { all_allow(setup, batches[at].frames, setup.margin, pace) })
+    and every at in first + 1..=last { follows_in_time(setup, batches, at) }
 }
 
-spec fn follows_in_time(setup: Setup, arrivals: [Arrival], at: Int) -> Bool {
-  0 < at < arrivals.size and arrivals[at].time - arrivals[at - 1].time <= setup.timeout
+spec fn all_allow(setup: Setup, frames: [List<u8>], margin: Int, pace: Pace) -> Bool {
+  every frame in frames { call_of(setup, frame, margin).allows(pace) }
+}
+
+spec fn follows_in_time(setup: Setup, batches: [Batch], at: Int) -> Bool {
+  0 < at < batches.size and batches[at].time - batches[at - 1].time <= setup.timeout
+}
+
+fn give_all(edit monitor: Monitor, frames: [List<u8>], time: Int) {
+  for frame in frames { monitor.observe(frame, time) }
+}
+
+pub data Arrival { frame: List<u8>, time: Int }
+
+// Gives two equal monitors the same frames at one time, in any two orders, and then any run of
+// frames. Whenever they're asked, they agree on stop, slow or go.
+pub fn order_makes_no_difference(
+  take one: Monitor,
+  batch: Batch,
+  reordered: [List<u8>],
+  later: [Arrival],
+  now: Int,
+) -> Bool {
+  proved require is_permutation(batch.frames, reordered)
+
+  claim result
+
+  var other = copy one
+  give_all(edit one, batch.frames, batch.time)
+  give_all(edit other, reordered, batch.time)
+  for arrival in later {
+    one.observe(arrival.frame, arrival.time)
+    other.observe(arrival.frame, arrival.time)
+  }
+
+  one.verdict(now).pace() == other.verdict(now).pace()
 }
 
 // Gives a monitor frames that share a time. The first that calls for the verdict gives the reason,
