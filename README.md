@@ -35,7 +35,7 @@ const sample: List<u8> = [3, 0, 2, 1, 0, 3, 0, 0x00, 0x3c, 0x00, 0x42, 0x00, 0x4
 
 test "the robot goes after two clear frames, and stops when they stop coming" {
   var monitor = Monitor.new(setup)
-  expect cycle(edit monitor, [sample, sample], 10) == :stop(:holding)  // A repeat isn't counted.
+  expect cycle(edit monitor, [sample, sample], 10) == :stop(:holding)  // These count as one.
   expect cycle(edit monitor, [sample], 20) == :go
   expect cycle(edit monitor, [], 121) == :stop(:late)
 }
@@ -73,13 +73,15 @@ stop, slow or go, and `pace()` gives that without the reason.
 6. A frame that comes more than the timeout after the one before finds the monitor as new, and
    counts as its first.
 7. A frame that's timed exactly the same as the one before is a *repeat*, and any number may follow
-   a frame. A repeat isn't one of the last *count* frames, and never eases the verdict. Rule 3 still
-   applies to it.
+   a frame. Frames in a row that share a time count as one frame. Its call is the strictest of their
+   calls, and its cautious call the strictest of their cautious calls. After each of them, the
+   verdict is what that one frame, so far, would have given. So a repeat can take back an easing
+   that was given at its own time.
 
 So if your link delivers a frame twice, give both copies the same time, and the second changes
-nothing. Only the time makes a repeat. A copy that's timed a millisecond later is a new frame, and
-of different frames that share a time, only the first is counted, though any can slow or stop the
-robot.
+nothing. Only the time makes a repeat, and a copy that's timed a millisecond later is a new frame. A
+repeat that shows an obstacle or is rejected starts the count again, so a cable that delivers
+damaged copies keeps the robot stopped.
 
 Stop and slow hold the first `Reason` that applies, which you can match on or print. Sectors and
 beams are numbered from 0, within the frame. Of the frames that share the latest time, the first
@@ -156,10 +158,10 @@ For a monitor, with any setup, bytes and times:
 - The verdict is stop unless the latest frame is fresh, well formed and of the expected layout. It's
   never slow or go if one of that frame's beams is blind or under its stop limit, and never go if
   one is under its slow limit. That holds even if the frame is a repeat.
-- If each frame is timed later than the one before, the verdict eases when the last *count* frames,
-  with no late gap, all allow it by the margin, and never sooner. **Repeats are left out of that
-  count, even those that show an obstacle.** So after a repeat stops the robot, one clear frame can
-  give go again.
+- If no frame is timed earlier than the one before, the verdict eases when every frame at the last
+  *count* times, repeats included and with no late gap, allows it by the margin, and never sooner.
+- Once all the frames that share a time have been given, the order that they came in makes no
+  difference to stop, slow or go, then or later. It can change the reason.
 - Giving the same frame again at the same time changes no verdict or reason, then or later, provided
   that no frame with another time came in between.
 - Whatever a repeat's bytes, and whatever frames follow, the verdict is never looser than it would

@@ -12,6 +12,12 @@ must not panic
 // The cautious call is the same as the plain one, with the margin added to every limit.
 pub data Calls { plain: Verdict, cautious: Pace }
 
+// Takes in the calls of another frame at the same time. On a tie, the first frame's reason stays.
+pub fn Calls.join(edit self, other: Calls) {
+  if not other.plain.pace().allows(@plain.pace()) { @plain = other.plain }
+  if not other.cautious.allows(@cautious) { @cautious = other.cautious }
+}
+
 // The calls of a frame that can't be trusted.
 pub fn both_stop(reason: Reason) -> Calls { Calls { plain: :stop(reason), cautious: :stop } }
 

@@ -40,13 +40,6 @@ pub fn Easing.record(edit self, call: Pace, cautious: Pace) {
   if not call.allows(@pace) { @pace = call } else if eased.allows(@pace) { @pace = eased }
 }
 
-// Takes in a stricter call from a frame that isn't counted.
-pub fn Easing.tighten(edit self, call: Pace) {
-  proved require not call.allows(@pace)
-
-  @pace = call
-}
-
 fn next_run(run: Int, is_allowed: Bool, count: Int) -> Int {
   if not is_allowed { 0 } else if run < count { run + 1 } else { count }
 }

@@ -154,20 +154,21 @@ test "a repeat that's blind, rejected or of another layout stops it" {
 
 test "a different repeat that's no stricter than the verdict leaves the pace as it was" {
   var monitor = going()
-  expect monitor.see(ahead(1500), 30) == :go
+  expect monitor.see(open(), 35) == :go
+  expect monitor.see(ahead(1500), 35) == :go
   expect monitor.see(ahead(1499), 40) == :slow(:near(1, 1499))
   expect monitor.see(ahead(500), 40) == :slow(:near(1, 1499))
   expect monitor.see(open(), 50) == :slow(:holding)
   expect monitor.see(ahead(500), 50) == :slow(:near(1, 500))
-  expect monitor.see_at_each(open(), [60, 70]) == [:slow(:holding), :go]
+  expect monitor.see_at_each(open(), [60, 70, 80]) == [:slow(:holding), :slow(:holding), :go]
 }
 
-test "a stricter repeat isn't one of the last frames, but easing from it takes the margin" {
+test "easing from a stricter repeat takes the count and the margin" {
   var clear = going(), close = going()
   expect clear.see(ahead(499), 30) == :stop(:near(1, 499))
-  expect clear.see(open(), 31) == :go
+  expect clear.see_at_each(open(), [31, 32, 33]) == [stop_holding, stop_holding, :go]
   expect close.see(ahead(499), 30) == :stop(:near(1, 499))
-  expect close.see(ahead(599), 31) == stop_holding
+  expect close.see_at_each(ahead(599), [31, 32, 33]) == List.filled(3, stop_holding)
 }
 
 // A monitor that an obstacle stopped at 40, and that has had open frames at 50 and 60.
@@ -199,6 +200,15 @@ test "after a repeat stops it, it holds for the whole count" {
   expect monitor.see_at_each(open(), [41, 42, 43]) == [stop_holding, stop_holding, :go]
 }
 
+test "after a repeat stops it, it holds for a count of 1,000 too" {
+  var monitor = Monitor.new(Setup { ..usual, count: 1000 })
+  for time in 1..1000 { monitor.observe(open(), time) }
+  expect monitor.see(open(), 1000) == :go
+  expect monitor.see(ahead(499), 1000) == :stop(:near(1, 499))
+  for time in 1001..2000 { expect monitor.see(open(), time) == stop_holding }
+  expect monitor.see(open(), 2000) == :go
+}
+
 test "after a repeat slows it, it holds for the whole count" {
   var monitor = going()
   expect monitor.see(open(), 40) == :go
@@ -218,6 +228,11 @@ test "a repeat takes back an easing at its own time, as if it had come first" {
   expect [first.see(ahead(550), 70), first.see(open(), 70)] == [stop_holding, stop_holding]
   expect second.see_at_each(open(), [80, 90, 100]) == [stop_holding, stop_holding, :go]
   expect first.see_at_each(open(), [80, 90, 100]) == [stop_holding, stop_holding, :go]
+}
+
+test "a repeat takes back only as much of an easing as it has to" {
+  var monitor = going()
+  expect monitor.see(ahead(1500), 30) == :slow(:holding)
 }
 
 test "a repeat within the margin doesn't tighten it" {

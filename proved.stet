@@ -8,6 +8,7 @@ import ./layout {
 import ./range { is_no_farther, is_unusable }
 import ./scanframe { Monitor, Pace, Refusal, Setup, Verdict, decode }
 import ./setup { is_valid }
+import ./verdict { stricter }
 
 // Whatever any beam sees, some sector reports something at least as close.
 pub proof fn no_obstacle_is_missed(frame: [u8], beam: Int) {
@@ -150,8 +151,45 @@ spec fn follows_in_time(setup: Setup, batches: [Batch], at: Int) -> Bool {
   0 < at < batches.size and batches[at].time - batches[at - 1].time <= setup.timeout
 }
 
+// Frames that share a time leave a monitor as one frame would, that had their strictest calls.
 fn give_all(edit monitor: Monitor, frames: [List<u8>], time: Int) {
-  for frame in frames { monitor.observe(frame, time) }
+  claim if frames.size == 0 {
+    identical(monitor, old monitor)
+  } else {
+    is_after(monitor, old monitor, frames, time)
+  }
+
+  for at, frame in frames {
+    invariant if at == 0 {
+      identical(monitor, old monitor)
+    } else {
+      is_after(monitor, old monitor, frames[..at], time)
+    }
+
+    monitor.observe(frame, time)
+  }
+}
+
+spec fn is_after(monitor: Monitor, before: Monitor, frames: [List<u8>], time: Int) -> Bool {
+  setup = before.setup
+  (call, cautious) = (strictest(setup, frames, 0), strictest(setup, frames, setup.margin))
+  calls = (monitor.call().pace(), monitor.cautious())
+  monitor.setup == setup and monitor.latest_time() == time and match before.latest_time() {
+    some(then) if time == then => monitor.earlier_pace() == before.earlier_pace()
+      and monitor.earlier_calls() == before.earlier_calls()
+      and calls == (stricter(before.call().pace(), call), stricter(before.cautious(), cautious))
+    some(then) if time <= then + setup.timeout => monitor.earlier_pace() == before.pace()
+      and monitor.earlier_calls() == before.cautious_calls()
+      and calls == if time < then { (Pace.stop, Pace.stop) } else { (call, cautious) }
+    else => monitor.earlier_pace() is :stop
+      and monitor.earlier_calls().size == 0
+      and calls == (call, cautious)
+  }
+}
+
+spec fn strictest(setup: Setup, frames: [List<u8>], margin: Int) -> Pace {
+  if all_allow(setup, frames, margin, :go) { return :go }
+  if all_allow(setup, frames, margin, :slow) { :slow } else { :stop }
 }
 
 pub data Arrival { frame: List<u8>, time: Int }
@@ -173,6 +211,8 @@ pub fn order_makes_no_difference(
   give_all(edit one, batch.frames, batch.time)
   give_all(edit other, reordered, batch.time)
   for arrival in later {
+    invariant is_no_looser(one, other) and is_no_looser(other, one)
+
     one.observe(arrival.frame, arrival.time)
     other.observe(arrival.frame, arrival.time)
   }
@@ -230,8 +270,9 @@ pub fn a_copy_changes_nothing(
   for other in between {
     invariant monitor.latest_time() == time
 
-    // Repeats only tighten the call, so the copy can't call for anything stricter.
+    // Repeats only tighten the calls, so the copy can't call for anything stricter.
     invariant call_of(monitor.setup, frame, 0).allows(monitor.call().pace())
+    invariant call_of(monitor.setup, frame, monitor.setup.margin).allows(monitor.cautious())
 
     monitor.observe(other, time)
   }
@@ -256,15 +297,23 @@ pub fn a_repeat_never_eases_it_sooner(
   var repeated = copy without
   repeated.observe(repeat.frame, repeat.time)
   for arrival in later {
-    invariant repeated.setup == without.setup and repeated.latest_time() == without.latest_time()
-    invariant repeated.cautious_calls() == without.cautious_calls()
-
-    // The two count the same frames, so a pace that starts no looser stays no looser.
-    invariant without.pace().allows(repeated.pace())
+    invariant is_no_looser(repeated, without)
 
     without.observe(arrival.frame, arrival.time)
     repeated.observe(arrival.frame, arrival.time)
   }
 
   without.verdict(now).pace().allows(repeated.verdict(now).pace())
+}
+
+// Whether two monitors have counted the same times, and the first is no looser at any of them. That
+// stays so when both are given the same frame.
+spec fn is_no_looser(one: Monitor, other: Monitor) -> Bool {
+  one.setup == other.setup
+    and one.latest_time() == other.latest_time()
+    and other.call().pace().allows(one.call().pace())
+    and other.cautious().allows(one.cautious())
+    and other.earlier_pace().allows(one.earlier_pace())
+    and one.earlier_calls().size == other.earlier_calls().size
+    and every at, call in one.earlier_calls() { other.earlier_calls()[at].allows(call) }
 }

@@ -35,6 +35,10 @@ pub fn Pace.allows(self, other: Pace) -> Bool {
   Int(self) >= Int(other)
 }
 
+pub spec fn stricter(one: Pace, other: Pace) -> Pace {
+  if other.allows(one) { one } else { other }
+}
+
 pub fn Verdict.pace(self) -> Pace {
   claim (result is :go) == (self is :go) and (result is :stop) == (self is :stop(_))
 
