@@ -20,13 +20,16 @@ const setup = Setup {
   timeout: 100,
 }
 
+// A frame that's waiting in the queue, and the time that it arrived.
+data Arrival { frame: List<u8>, time: Int }
+
 // One cycle of the control loop. Give any waiting frames before asking, and ask even if there are
 // none, so that a quiet scanner is noticed.
-fn cycle(edit monitor: Monitor, waiting: [List<u8>], now: Int) -> Verdict {
+fn cycle(edit monitor: Monitor, waiting: [Arrival], now: Int) -> Verdict {
   claim never allocates
   claim never frees
 
-  for frame in waiting { monitor.observe(frame, now) }
+  for arrival in waiting { monitor.observe(arrival.frame, now) }
   monitor.verdict(now)
 }
 
@@ -35,8 +38,9 @@ const sample: List<u8> = [3, 0, 2, 1, 0, 3, 0, 0x00, 0x3c, 0x00, 0x42, 0x00, 0x4
 
 test "the robot goes after two clear frames, and stops when they stop coming" {
   var monitor = Monitor.new(setup)
-  expect cycle(edit monitor, [sample, sample], 10) == :stop(:holding)  // These count as one.
-  expect cycle(edit monitor, [sample], 20) == :go
+  (first, second) = (Arrival { frame: sample, time: 10 }, Arrival { frame: sample, time: 20 })
+  expect cycle(edit monitor, [first, first], 15) == :stop(:holding)  // These count as one.
+  expect cycle(edit monitor, [second], 25) == :go
   expect cycle(edit monitor, [], 121) == :stop(:late)
 }
 ```

@@ -5,6 +5,9 @@ import scanframe { Monitor, Setup, Verdict }
 
 const cycle_ms = 40
 
+// How long each of the demo's frames waits in the queue before a cycle finds it.
+const wait_ms = 10
+
 const setup = Setup {
   ends: [2, 4, 6],
   stop_limits: [500, 500, 500],
@@ -14,13 +17,16 @@ const setup = Setup {
   timeout: 100,
 }
 
+// A frame that's waiting in the queue, and the time that it arrived.
+data Arrival { frame: List<u8>, time: Int }
+
 // One cycle of the control loop. It asks even if no frame came, or it would never notice that the
 // scanner had gone quiet.
-fn cycle(edit monitor: Monitor, received: [u8]?, now: Int) -> Verdict {
+fn cycle(edit monitor: Monitor, waiting: [Arrival], now: Int) -> Verdict {
   claim never allocates
   claim never frees
 
-  if received is some(frame) { monitor.observe(frame, now) }
+  for arrival in waiting { monitor.observe(arrival.frame, now) }
   monitor.verdict(now)
 }
 
@@ -45,8 +51,8 @@ fn toward_closer(range: F32) -> F16 {
 
 fn wall_at(meters: F32) -> List<u8> { scan([4.0, 3.5, meters, 6.25, 2.0, 2.5]) }
 
-// What arrives on each cycle.
-fn drive() -> List<List<u8>?> {
+// What's waiting on each cycle.
+fn drive() -> List<List<Arrival>> {
   dropped: F32 = -1.0
   open_floor = wall_at(6.0)
   var received = List<List<u8>?>()
@@ -61,14 +67,18 @@ fn drive() -> List<List<u8>?> {
   received.push(scan([4.0, dropped, 6.0, 6.25, F32.nan(), 2.5]))
   received.push(copy open_floor[..open_floor.size - 1])
   received.grow_by(2, open_floor)
-  received
+
+  List.filled_by(received.size, tick => {
+    frame = received[tick] else return []
+    [Arrival { frame, time: tick * cycle_ms - wait_ms }]
+  })
 }
 
 fn main() {
   var monitor = Monitor.new(setup)
-  for tick, received in drive() {
+  for tick, waiting in drive() {
     now = tick * cycle_ms
-    verdict = cycle(edit monitor, received, now)
+    verdict = cycle(edit monitor, waiting, now)
 
     // A real robot would set its motors here. Printing allocates, so it's kept out of `cycle`.
     Console.print("{now} ms: {verdict}")

@@ -1,8 +1,10 @@
+fn open_at(time: Int) -> Arrival { Arrival { frame: wall_at(6.0), time } }
+
 // The verdict for a frame that comes while the robot is going.
 fn react(frame: [u8]) -> Verdict {
   var monitor = Monitor.new(setup)
-  for now in [0, 1] { _ = cycle(edit monitor, wall_at(6.0), now) }
-  cycle(edit monitor, frame, 2)
+  for now in [0, 1] { _ = cycle(edit monitor, [open_at(now)], now) }
+  cycle(edit monitor, [Arrival { frame, time: 2 }], 2)
 }
 
 test "the nearest beam in any direction sets the speed" {
@@ -22,11 +24,19 @@ test "a rejected frame stops the robot" {
   expect react(open_floor[..20]) == :stop(:rejected(:wrong_size(21, 20)))
 }
 
+test "a frame that has waited past the timeout is late" {
+  var monitor = Monitor.new(Setup { ..setup, count: 1 })
+  expect cycle(edit monitor, [open_at(40)], 5000) == :stop(:late)
+}
+
+test "frames that waited together each count" {
+  var monitor = Monitor.new(setup)
+  expect cycle(edit monitor, [open_at(10), open_at(20)], 40) == :go
+}
+
 test "the whole drive" {
   var monitor = Monitor.new(setup), verdicts = List<Verdict>()
-  for tick, received in drive() {
-    verdicts.push(cycle(edit monitor, received, tick * cycle_ms))
-  }
+  for tick, waiting in drive() { verdicts.push(cycle(edit monitor, waiting, tick * cycle_ms)) }
 
   expect verdicts[..4] == [:stop(:holding), :go, :slow(:near(1, 1199)), :stop(:near(1, 499))]
   expect verdicts[4..7] == List.filled(3, Verdict.stop(:holding))

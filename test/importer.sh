@@ -14,5 +14,36 @@ sed -n '/^```stet$/,/^```$/{/^```/!p;}' "$package/README.md" > controller.stet
 grep -q 'claim never allocates' controller.stet
 grep -q 'claim never frees' controller.stet
 
+cat > controller.tests <<'END'
+const usual = Setup {
+  ends: [2, 4, 6],
+  stop_limits: [300, 500, 300],
+  slow_limits: [600, 1500, 600],
+  margin: 100,
+  count: 3,
+  timeout: 100,
+}
+
+// A frame with the usual ends, and every beam at 4 m.
+fn open_at(time: Int) -> Arrival {
+  var frame: List<u8> = [6, 0, 3, 2, 0, 4, 0, 6, 0]
+  for _ in 0..6 { frame.put_le16(0x4400) }
+  Arrival { frame, time }
+}
+
+test "the timeout runs from when a frame arrived" {
+  var monitor = Monitor.new(usual)
+  for time in [10, 20] { _ = cycle(edit monitor, [open_at(time)], time) }
+  expect cycle(edit monitor, [open_at(30)], 30) == :go
+  expect cycle(edit monitor, [open_at(31)], 130) == :go
+  expect cycle(edit monitor, [], 132) == :stop(:late)
+}
+
+test "a frame that has waited past the timeout is late" {
+  var monitor = Monitor.new(Setup { ..usual, count: 1 })
+  expect cycle(edit monitor, [open_at(40)], 5000) == :stop(:late)
+}
+END
+
 stet prove controller.stet
 stet test controller.stet
