@@ -26,6 +26,9 @@ data Arrival { frame: List<u8>, time: Int }
 // One cycle of the control loop. Give any waiting frames before asking, and ask even if there are
 // none, so that a quiet scanner is noticed.
 fn cycle(edit monitor: Monitor, waiting: [Arrival], now: Int) -> Verdict {
+  // However long a frame waited, its age runs from when it arrived to the present.
+  claim if waiting.last() is some(newest) { monitor.latest_time() == newest.time }
+  claim result == monitor.verdict(now)
   claim never allocates
   claim never frees
 
