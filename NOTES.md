@@ -26,6 +26,8 @@ None.
 11. A repeat never makes the verdict ease sooner than it would have without it.
 12. Once all the frames that share a time have been given, the order that they came in makes no
     difference to stop, slow or go, then or later.
+13. The control loops in README.md and the demo, which users copy, give each frame the time that it
+    arrived, and ask at the present time.
 
 ## Other rules
 - If a frame has several faults, the rejection names one. The header's size is checked first, then

@@ -32,7 +32,7 @@ fn cycle(edit monitor: Monitor, waiting: [Arrival], now: Int) -> Verdict {
   claim never allocates
   claim never frees
 
-  for arrival in waiting { monitor.observe(arrival.frame, now) }
+  for arrival in waiting { monitor.observe(arrival.frame, arrival.time) }
   monitor.verdict(now)
 }
 
@@ -62,10 +62,16 @@ fails with a `Refusal` that says what's wrong if no well-formed frame has those 
 don't match the sectors in number, a stop limit is under 1, a slow limit is under its stop limit,
 the margin is negative, or the count or timeout is under 1.
 
-Give `observe` each frame's bytes, with the time by your own clock. Ask for the `verdict` at any
-time, which changes nothing, so a late stop isn't remembered. **Give any waiting frames before
-asking,** or you may get a late stop that they then undo. From strictest to loosest the verdict is
-stop, slow or go, and `pace()` gives that without the reason.
+Give `observe` each frame's bytes, with **the time that it arrived** by your own clock, and ask for
+the `verdict` at the present time. The monitor only knows a frame's age by the time that you give.
+If you time a frame when it's taken from the queue, then after a stall an old frame looks fresh, and
+can give go. Copies of one frame should still share a time, so give each the time that the first one
+arrived.
+
+**Give any waiting frames before asking,** or you may get a late stop that they then undo. Read the
+present time after you've taken them from the queue, since a question that's timed before the latest
+frame gets stop. Asking changes nothing, so a late stop isn't remembered. From strictest to loosest
+the verdict is stop, slow or go, and `pace()` gives that without the reason.
 
 1. A frame calls for stop if any sector's distance is under its stop limit, else slow if any is
    under its slow limit, else go. Its *cautious call* is the same, with the margin added to every
@@ -85,10 +91,10 @@ stop, slow or go, and `pace()` gives that without the reason.
    verdict is what that one frame, so far, would have given. So a repeat can take back an easing
    that was given at its own time.
 
-So if your link delivers a frame twice, give both copies the same time, and the second changes
-nothing. Only the time makes a repeat, and a copy that's timed a millisecond later is a new frame. A
-repeat that shows an obstacle or is rejected starts the count again, so a cable that delivers
-damaged copies keeps the robot stopped.
+So if your link delivers a frame twice in a row, and both copies have the same time, the second
+changes nothing. Only the time makes a repeat, and a copy that's timed a millisecond later is a new
+frame. A repeat that shows an obstacle or is rejected starts the count again, so a cable that
+delivers damaged copies keeps the robot stopped.
 
 Stop and slow hold the first `Reason` that applies, which you can match on or print. Sectors and
 beams are numbered from 0, within the frame. Of the frames that share the latest time, the first

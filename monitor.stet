@@ -27,9 +27,9 @@ pub fn Monitor.new(take setup: Setup) -> Monitor fails Refusal {
   Monitor { setup, latest: none, earlier: Easing.new(setup.count) }
 }
 
-// Gives the monitor a frame's bytes, whatever they are, and the time that it came. A frame that's
-// timed the same as the one before is a repeat. Frames in a row that share a time count as one,
-// which has the strictest of their calls.
+// Gives the monitor a frame's bytes, whatever they are, and the time that it arrived, however long
+// it has waited since. A frame that's timed the same as the one before is a repeat. Frames in a row
+// that share a time count as one, which has the strictest of their calls.
 pub fn Monitor.observe(edit self, frame: [u8], time: Int) {
   spec before = old self
   spec previous = before.latest_time()

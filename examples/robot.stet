@@ -29,7 +29,7 @@ fn cycle(edit monitor: Monitor, waiting: [Arrival], now: Int) -> Verdict {
   claim never allocates
   claim never frees
 
-  for arrival in waiting { monitor.observe(arrival.frame, now) }
+  for arrival in waiting { monitor.observe(arrival.frame, arrival.time) }
   monitor.verdict(now)
 }
 
