@@ -68,6 +68,12 @@ If you time a frame when it's taken from the queue, then after a stall an old fr
 can give go. Copies of one frame should still share a time, so give each the time that the first one
 arrived.
 
+**Your clock must never stick, wrap or be set back.** The times alone can't show that, so a dead
+scanner can give go: for as long as the clock sticks, or each time that it comes back to the latest
+frame's time. Widen a narrow counter, such as 16 or 32 bits of milliseconds, before you use it. Keep
+an Int, read the counter more often than it wraps, and each time add the wrapping difference from
+the reading before, as in `now += Int(reading -% previous)`.
+
 **Give any waiting frames before asking,** or you may get a late stop that they then undo. Read the
 present time after you've taken them from the queue, since a question that's timed before the latest
 frame gets stop. Asking changes nothing, so a late stop isn't remembered. From strictest to loosest
@@ -183,8 +189,8 @@ For a monitor, with any setup, bytes and times:
 
 What the proofs don't cover:
 - **Your clock.** A frame is fresh or late only by the times that you give. If your clock sticks,
-  nothing becomes late, and go can last even though the scanner has gone quiet. A frame that waited
-  in a queue is as fresh as the time that you give it.
+  wraps or is set back, it can be go even though the scanner has gone quiet. A frame that waited in
+  a queue is as fresh as the time that you give it.
 - **The scanner and the link.** Each range is taken as exact, so a scanner that rounds up isn't
   noticed. Nor is an old frame or a damaged range. If a damaged sector end leaves the frame well
   formed, a monitor notices it, but `decode` doesn't.

@@ -7,8 +7,9 @@ import ./verdict { Pace, Verdict, stricter }
 
 must not panic
 
-// Times are in milliseconds, by the controller's own clock. `earlier` leaves out the frames at the
-// latest time, since a repeat can still change what they call for.
+// Times are in milliseconds, by the controller's own clock, which must never stick, wrap or be set
+// back. `earlier` leaves out the frames at the latest time, since a repeat can still change what
+// they call for.
 pub type Monitor { pub readonly setup: Setup, latest: Latest?, earlier: Easing }
   claim is_valid(@setup) and @earlier.count == @setup.count
   claim if @latest is none { @earlier.pace is :stop and @earlier.cautious_calls.size == 0 }

@@ -257,6 +257,17 @@ test "a bad setup gives no monitor, and the tightest good one eases at once" {
   expect monitor.see(ahead(500), 10) == :go
 }
 
+test "a dead scanner stays late if a 16-bit clock is widened as README.md says" {
+  monitor = going()
+  var now = 131, previous: u16 = 131
+  for _ in 0..3 * 65_536 {
+    expect monitor.verdict(now) == :stop(:late)
+    reading = previous +% 1
+    now += Int(reading -% previous)
+    previous = reading
+  }
+}
+
 test "times can be as far apart as two Ints can" {
   (least, most) = (Int.min_value(), Int.max_value())
   var monitor = Monitor.new(Setup { ..usual, count: 2, timeout: most })
