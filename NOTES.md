@@ -36,8 +36,7 @@ None.
 - If a setup has several faults, the refusal names one. The ends are checked first, then the number
   of stop limits and of slow limits, each sector's two limits in order, the margin, the count, and
   last the timeout.
-- A time can be any Int, and nothing but the ends has an upper limit. So a limit that no range can
-  reach, with or without the margin, is accepted, and the verdict never eases past it.
+- A time can be any Int, and nothing but the ends has an upper limit.
 - A repeat isn't a clock fault, and any number may follow a frame. A frame that's timed earlier than
   the one before still is, and a repeat of it leaves that stop in place.
 - A frame that's timed even a millisecond later is a new frame, whatever its bytes.

@@ -62,6 +62,16 @@ fails with a `Refusal` that says what's wrong if no well-formed frame has those 
 don't match the sectors in number, a stop limit is under 1, a slow limit is under its stop limit,
 the margin is negative, or the count or timeout is under 1.
 
+**A setup that's accepted can still hold the robot forever,** since the monitor doesn't know your
+scanner:
+- **The timeout must cover the longest normal gap between frames.** After a longer gap the verdict
+  is stop, `late`, and the count starts again. If every gap is longer, each clear frame gives stop,
+  `holding`. With a count of 1, the robot stops and starts instead.
+- **Each limit plus the margin must be within the scanner's reach,** which in this format is at most
+  65,504,000 mm. Otherwise every clear frame gives stop, `holding`, or at best slow, `holding` if
+  only a slow limit is too far. If a limit is out of reach even without the margin, clear frames can
+  give `near` instead.
+
 Give `observe` each frame's bytes, with **the time that it arrived** by your own clock, and ask for
 the `verdict` at the present time. The monitor only knows a frame's age by the time that you give.
 If you time a frame when it's taken from the queue, then after a stall an old frame looks fresh, and

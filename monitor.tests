@@ -257,6 +257,27 @@ test "a bad setup gives no monitor, and the tightest good one eases at once" {
   expect monitor.see(ahead(500), 10) == :go
 }
 
+test "a timeout that's under the gap between frames never lets it keep going" {
+  var monitor = Monitor.new(usual), quick = Monitor.new(Setup { ..usual, count: 1 })
+  for time in 0..=1010 by 101 {
+    expect monitor.see(open(), time) == stop_holding
+    expect quick.see(open(), time) == :go
+    expect quick.verdict(time + 101) == :stop(:late)
+  }
+}
+
+test "limits that the scanner can't reach are accepted, and it never eases past them" {
+  (setup, verdict) = each(
+    (Setup { ..usual, margin: 70_000_000 }, stop_holding),
+    (Setup { ..usual, slow_limits: [600, 3901, 600] }, Verdict.slow(:holding)),
+    (Setup { ..usual, slow_limits: [600, 4001, 600] }, Verdict.slow(:near(1, 4000))),
+  )
+
+  var monitor = Monitor.new(setup)
+  for time in 1..=2 { monitor.observe(open(), time) }
+  for time in 3..=100 { expect monitor.see(open(), time) == verdict }
+}
+
 test "a dead scanner stays late if a 16-bit clock is widened as README.md says" {
   monitor = going()
   var now = 131, previous: u16 = 131

@@ -16,11 +16,13 @@ pub data Setup {
   stop_limits: List<Int>,
   slow_limits: List<Int>,
 
-  // The verdict only eases once `count` frames in a row have cleared the limits by `margin`.
+  // The verdict only eases once `count` frames in a row have cleared the limits by `margin`. So
+  // each limit plus the margin must be within the scanner's reach, or it holds forever.
   margin: Int,
   count: Int,
 
-  // How many milliseconds a frame stays fresh for.
+  // How many milliseconds a frame stays fresh for. It must cover the longest normal gap between
+  // two.
   timeout: Int,
 }
 
