@@ -236,7 +236,6 @@ pub fn holding_hides_nothing(take monitor: Monitor, frames: [List<u8>], time: In
   for at, frame in frames {
     spec call = monitor.call()
 
-    invariant monitor.setup == setup
     invariant if at == 0 {
       kept == 0 and (monitor.latest_time() is not some(then) or then < time)
     } else {
