@@ -24,7 +24,7 @@ const setup = Setup {
 data Arrival { frame: List<u8>, time: Int }
 
 // One cycle of the control loop. Give any waiting frames before asking, and ask even if there are
-// none, so that a quiet scanner is noticed.
+// none, so that a quiet scanner is noticed. Read `now` after taking them from the queue.
 fn cycle(edit monitor: Monitor, waiting: [Arrival], now: Int) -> Verdict {
   // However long a frame waited, its age runs from when it arrived to the present.
   claim if waiting.last() is some(newest) { monitor.latest_time() == newest.time }
@@ -76,7 +76,7 @@ Give `observe` each frame's bytes, with **the time that it arrived** by your own
 the `verdict` at the present time. The monitor only knows a frame's age by the time that you give.
 If you time a frame when it's taken from the queue, then after a stall an old frame looks fresh, and
 can give go. Copies of one frame should still share a time, so give each the time that the first one
-arrived.
+arrived. Drop a copy that comes after a newer frame, since its time would give stop, `clock`.
 
 **Your clock must never stick, wrap or be set back.** The times alone can't show that, so a dead
 scanner can give go: for as long as the clock sticks, or each time that it comes back to the latest

@@ -21,7 +21,7 @@ const setup = Setup {
 data Arrival { frame: List<u8>, time: Int }
 
 // One cycle of the control loop. It asks even if no frame came, or it would never notice that the
-// scanner had gone quiet.
+// scanner had gone quiet. `now` has to be read after the frames are taken from the queue.
 fn cycle(edit monitor: Monitor, waiting: [Arrival], now: Int) -> Verdict {
   // However long a frame waited, its age runs from when it arrived to the present.
   claim if waiting.last() is some(newest) { monitor.latest_time() == newest.time }
