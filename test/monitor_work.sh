@@ -46,6 +46,7 @@ same_for_any_count 1 four_meters ':go'
 same_for_any_count 1 'mm(1000)' ':slow(:near(_, _))'
 same_for_any_count 1 nan ':stop(:blind(_, _))'
 same_for_any_count 0 four_meters ':stop(:holding)'
+same_for_any_count 0 nan ':stop(:blind(_, _))'
 same_for_any_count -1 four_meters ':stop(:clock)'
 same_for_any_count 101 four_meters ':stop(:holding)'
 
