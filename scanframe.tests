@@ -65,7 +65,7 @@ test "distances can be kept after the frame's buffer is reused" {
   expect kept.millimeters() == [1000, 2000]
 }
 
-// What's wrong with a frame that has these fields and this many bytes, in the order of NOTES.md.
+// What's wrong with a frame that has these fields and this many bytes, in the order of README.md.
 fn model_faults(beam_count: Int, ends: [Int], size: Int) -> List<Rejection> {
   var faults = List<Rejection>(), start = 0
   header_size = 3 + 2 * ends.size
