@@ -318,3 +318,70 @@ test "the largest frames, with a count of 1,000" {
   expect monitor.see_at_each(frame, [1000, 1001])
     == List.filled(2, Verdict.stop(:blind(254, 65_534)))
 }
+
+test "of several frames at one time that call for stop, the first gives the reason" {
+  (cut, blind) = (copy open()[..20], open_but([(2, nan)]))
+  (frames, reason) = each(
+    ([cut, ahead(499), blind], Reason.rejected(:wrong_size(21, 20))),
+    ([blind, ahead(499), cut], Reason.blind(1, 2)),
+  )
+
+  var monitor = going()
+  for frame in frames { expect monitor.see(frame, 40) == :stop(reason) }
+  expect monitor.see_at_each(open(), [50, 60, 70]) == [stop_holding, stop_holding, :go]
+}
+
+test "a copy that comes after a newer frame is a clock fault" {
+  var monitor = going()
+  expect monitor.see_at_each(open(), [40, 50, 40]) == [:go, :go, :stop(:clock)]
+  expect monitor.see_at_each(open(), [60, 70, 80]) == [stop_holding, stop_holding, :go]
+}
+
+test "a rejected repeat of a clock fault leaves it in place" {
+  var monitor = going()
+  expect monitor.see(open(), 29) == :stop(:clock)
+  expect monitor.see(open()[..20], 29) == :stop(:clock)
+  expect monitor.verdict(30) == :stop(:clock)
+  expect monitor.see_at_each(open(), [30, 31, 32]) == [stop_holding, stop_holding, :go]
+}
+
+test "a repeat that's given after a late question still counts at its own time" {
+  var monitor = going()
+  expect monitor.verdict(131) == :stop(:late)
+  monitor.observe(ahead(499), 30)
+  expect monitor.verdict(131) == :stop(:late)
+  expect monitor.verdict(130) == :stop(:near(1, 499))
+}
+
+test "with a count of 1, each stricter repeat takes back more of an easing" {
+  var monitor = Monitor.new(Setup { ..usual, count: 1 })
+  expect monitor.see_at_each(open(), [10, 20, 30]) == [:go, :go, :go]
+  expect monitor.see(ahead(499), 40) == :stop(:near(1, 499))
+  expect monitor.see(open(), 50) == :go
+  expect monitor.see(ahead(1550), 50) == :slow(:holding)
+  expect monitor.see(ahead(1000), 50) == :slow(:near(1, 1000))
+  expect monitor.see(ahead(550), 50) == stop_holding
+  expect monitor.see(open(), 51) == :go
+}
+
+test "after a late gap, even slow takes the whole count" {
+  near = Verdict.slow(:near(1, 1000))
+  var late = going(), just_in_time = going()
+  expect late.see_at_each(ahead(1000), [131, 141, 151]) == [stop_holding, stop_holding, near]
+  expect just_in_time.see_at_each(ahead(1000), [130, 141, 151]) == [near, near, near]
+}
+
+test "two frames that are joined into one are rejected, as they are by plain decoding" {
+  joined = open() + open()
+  var monitor = going()
+  expect monitor.see(joined, 40) == :stop(:rejected(:wrong_size(21, 42)))
+  expect decode(joined) fails :wrong_size(21, 42)
+}
+
+test "times can be negative" {
+  var monitor = Monitor.new(usual)
+  expect monitor.see_at_each(open(), [-30, -20, -10]) == [stop_holding, stop_holding, :go]
+  expect monitor.verdict(90) == :go
+  expect monitor.verdict(91) == :stop(:late)
+  expect monitor.verdict(-11) == :stop(:clock)
+}
