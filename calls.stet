@@ -1,4 +1,4 @@
-// What one frame calls for, whatever came before it.
+// What a frame calls for by itself, and what frames that share a time call for together.
 
 import ./layout { ends_at, is_well_formed, range_of, sector_count, sector_end, sector_start }
 import ./nearest
@@ -9,24 +9,29 @@ import ./verdict { Pace, Reason, Verdict }
 
 must not panic
 
-// The cautious call is the same as the plain one, with the margin added to every limit.
-pub data Calls { plain: Verdict, cautious: Pace }
+// A call is the pace that a frame allows, and its cautious call is the same with the margin added
+// to every limit. The call is kept with its reason, which the verdict may have to give.
+pub data Calls { call_with_reason: Verdict, cautious_call: Pace }
+
+pub inline fn Calls.call(self) -> Pace { @call_with_reason.pace() }
 
 // Takes in the calls of another frame at the same time. On a tie, the first frame's reason stays.
 pub fn Calls.join(edit self, other: Calls) {
-  if not other.plain.pace().allows(@plain.pace()) { @plain = other.plain }
-  if not other.cautious.allows(@cautious) { @cautious = other.cautious }
+  if not other.call().allows(@call()) { @call_with_reason = other.call_with_reason }
+  if not other.cautious_call.allows(@cautious_call) { @cautious_call = other.cautious_call }
 }
 
 // The calls of a frame that can't be trusted.
-pub fn both_stop(reason: Reason) -> Calls { Calls { plain: :stop(reason), cautious: :stop } }
+pub fn both_stop(reason: Reason) -> Calls {
+  Calls { call_with_reason: :stop(reason), cautious_call: :stop }
+}
 
 pub fn of_frame(setup: Setup, frame: [u8]) -> Calls {
   proved require is_valid(setup)
 
-  claim result.plain.pace() == call_of(setup, frame, 0)
-  claim result.cautious == call_of(setup, frame, setup.margin)
-  claim has_right_reason(result.plain, setup, frame)
+  claim result.call() == call_of(setup, frame, 0)
+  claim result.cautious_call == call_of(setup, frame, setup.margin)
+  claim has_right_reason(result.call_with_reason, setup, frame)
 
   decoded = decode(frame) catch rejection { return both_stop(:rejected(rejection)) }
   if not layout.has_ends(frame, setup.ends) { return both_stop(:other_layout) }
@@ -36,10 +41,13 @@ pub fn of_frame(setup: Setup, frame: [u8]) -> Calls {
   proof distances_settle(frame, distances, setup.stop_limits, setup.margin)
   proof distances_settle(frame, distances, setup.slow_limits, setup.margin)
 
-  Calls { plain: plain_call(setup, frame, distances), cautious: cautious_call(setup, distances) }
+  Calls {
+    call_with_reason: call_with_reason(setup, frame, distances),
+    cautious_call: cautious_call(setup, distances),
+  }
 }
 
-fn plain_call(setup: Setup, frame: [u8], distances: [Millimeters]) -> Verdict {
+fn call_with_reason(setup: Setup, frame: [u8], distances: [Millimeters]) -> Verdict {
   proved require is_valid(setup), is_expected(setup, frame), distances.size == setup.ends.size
   proved require every sector, distance in distances { is_minimum(distance, frame, sector) }
 
@@ -118,9 +126,9 @@ spec fn has_room(frame: [u8], sector: Int, room: Int) -> Bool {
   }
 }
 
-// Whether a call's reason is the first that applies to the frame, with the right numbers.
-pub spec fn has_right_reason(call: Verdict, setup: Setup, frame: [u8]) -> Bool {
-  match call {
+// Whether a verdict's reason is the first that applies to the frame, with the right numbers.
+pub spec fn has_right_reason(verdict: Verdict, setup: Setup, frame: [u8]) -> Bool {
+  match verdict {
     :stop(:rejected(rejection)) => layout.is_first_fault(rejection, frame)
     :stop(:other_layout) => is_well_formed(frame) and not ends_at(frame, setup.ends)
     :stop(reason) => is_expected(setup, frame) and names_lowest(reason, frame, setup.stop_limits)

@@ -13,21 +13,22 @@ test "each sector's calls change exactly at its own limits, and at those plus th
     calls = of_frame(usual, open_but([(2 * sector + distance % 2, mm(distance))]))
     near = Reason.near(sector, u32(distance))
     if distance < stop_limit {
-      expect calls.plain == :stop(near)
+      expect calls.call_with_reason == :stop(near)
     } else {
-      expect calls.plain == if distance < slow_limit { :slow(near) } else { :go }
+      expect calls.call_with_reason == if distance < slow_limit { :slow(near) } else { :go }
     }
 
     if distance < stop_limit + 100 {
-      expect calls.cautious == :stop
+      expect calls.cautious_call == :stop
     } else {
-      expect calls.cautious == if distance < slow_limit + 100 { :slow } else { :go }
+      expect calls.cautious_call == if distance < slow_limit + 100 { :slow } else { :go }
     }
   }
 }
 
 test "the reason names the lowest sector that makes the call, and not the nearest" {
-  expect of_frame(usual, open_but([(2, mm(1400)), (4, mm(400))])).plain == :slow(:near(1, 1400))
+  expect of_frame(usual, open_but([(2, mm(1400)), (4, mm(400))])).call_with_reason
+    == :slow(:near(1, 1400))
   expect of_frame(usual, open_but([(0, mm(400)), (2, mm(450)), (4, nan)]))
     == both_stop(:near(1, 450))
 }
@@ -58,7 +59,8 @@ test "a rejected frame calls for stop, and its rejection comes before its layout
 
 test "the greatest limits and margin don't overflow" {
   most = Int.max_value()
-  expect of_frame(Setup { ..usual, margin: most }, open()) == Calls { plain: :go, cautious: :stop }
+  expect of_frame(Setup { ..usual, margin: most }, open())
+    == Calls { call_with_reason: :go, cautious_call: :stop }
   expect of_frame(Setup { ..usual, slow_limits: [most; 3], margin: most }, open())
-    == Calls { plain: :slow(:near(0, 4000)), cautious: :stop }
+    == Calls { call_with_reason: :slow(:near(0, 4000)), cautious_call: :stop }
 }

@@ -28,13 +28,13 @@ pub fn Easing.new(count: Int) -> Easing {
 }
 
 // Takes in one frame's two calls.
-pub fn Easing.record(edit self, call: Pace, cautious: Pace) {
-  claim @count == old @count and @cautious_calls == old @cautious_calls + [cautious]
+pub fn Easing.record(edit self, call: Pace, cautious_call: Pace) {
+  claim @count == old @count and @cautious_calls == old @cautious_calls + [cautious_call]
   claim @pace == next_pace(old @pace, call, @cautious_calls, @count)
 
-  @cautious_calls = proof_only(@cautious_calls + [cautious])
-  @slow_run = next_run(@slow_run, cautious.allows(:slow), @count)
-  @go_run = next_run(@go_run, cautious.allows(:go), @count)
+  @cautious_calls = proof_only(@cautious_calls + [cautious_call])
+  @slow_run = next_run(@slow_run, cautious_call.allows(:slow), @count)
+  @go_run = next_run(@go_run, cautious_call.allows(:go), @count)
   eased: Pace = if @go_run == @count { :go } else if @slow_run == @count { :slow } else { :stop }
 
   if not call.allows(@pace) { @pace = call } else if eased.allows(@pace) { @pace = eased }

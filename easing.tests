@@ -1,8 +1,8 @@
 // The pace after each of these frames, which are given as their call and their cautious call.
 fn paces(count: Int, frames: [(Pace, Pace)]) -> List<Pace> {
   var easing = Easing.new(count), seen = List<Pace>()
-  for (call, cautious) in frames {
-    easing.record(call, cautious)
+  for (call, cautious_call) in frames {
+    easing.record(call, cautious_call)
     seen.push(easing.pace)
   }
 

@@ -13,7 +13,10 @@ must not panic
 pub type Monitor { pub readonly setup: Setup, latest: Latest?, earlier: Easing }
   claim is_valid(@setup) and @earlier.count == @setup.count
   claim if @latest is none { @earlier.pace is :stop and @earlier.cautious_calls.size == 0 }
-  claim if @latest is some(latest) { latest.calls.plain.pace().allows(latest.calls.cautious) }
+
+  // A margin can only make a call stricter. The verdict eases no further than the latest cautious
+  // call, so this is why it's never looser than the latest call.
+  claim if @latest is some(latest) { latest.calls.call().allows(latest.calls.cautious_call) }
 
 // All that's kept of the frames at the latest time, so their buffers can be reused.
 type Latest { time: Int, calls: Calls }
@@ -34,11 +37,11 @@ pub fn Monitor.new(take setup: Setup) -> Monitor fails Refusal {
 pub fn Monitor.observe(edit self, frame: [u8], time: Int) {
   spec before = old self
   spec previous = before.latest_time()
-  spec is_new = previous is not some(then) or time > then + before.setup.timeout
+  spec starts_afresh = previous is not some(then) or time > then + before.setup.timeout
   spec is_repeat = previous == time
   spec is_in_order = previous is not some(then) or time >= then
   spec call = if is_in_order { call_of(before.setup, frame, 0) } else { Pace.stop }
-  spec cautious = if is_in_order {
+  spec cautious_call = if is_in_order {
     call_of(before.setup, frame, before.setup.margin)
   } else {
     Pace.stop
@@ -48,22 +51,27 @@ pub fn Monitor.observe(edit self, frame: [u8], time: Int) {
 
   // A repeat joins the frames at its time. Any other frame follows those since the last late gap.
   claim if is_repeat {
-    @earlier_pace() == before.earlier_pace() and @earlier_calls() == before.earlier_calls()
-  } else if is_new {
-    @earlier_pace() is :stop and @earlier_calls().size == 0
+    @earlier_pace() == before.earlier_pace()
+      and @earlier_cautious_calls() == before.earlier_cautious_calls()
+  } else if starts_afresh {
+    @earlier_pace() is :stop and @earlier_cautious_calls().size == 0
   } else {
-    @earlier_pace() == before.pace() and @earlier_calls() == before.cautious_calls()
+    @earlier_pace() == before.pace() and @earlier_cautious_calls() == before.all_cautious_calls()
   }
 
-  claim @cautious() == if is_repeat { stricter(before.cautious(), cautious) } else { cautious }
+  claim if is_repeat {
+    @latest_cautious_call() == stricter(before.latest_cautious_call(), cautious_call)
+  } else {
+    @latest_cautious_call() == cautious_call
+  }
 
   // The call is that of the first of the strictest frames, with the first reason that applies.
-  claim if is_repeat and call.allows(before.call().pace()) {
-    @call() == before.call()
+  claim if is_repeat and call.allows(before.latest_call()) {
+    @latest_call_with_reason() == before.latest_call_with_reason()
   } else if not is_in_order {
-    @call() == :stop(:clock)
+    @latest_call_with_reason() == :stop(:clock)
   } else {
-    @call().pace() == call and has_right_reason(@call(), @setup, frame)
+    @latest_call() == call and has_right_reason(@latest_call_with_reason(), @setup, frame)
   }
 
   claim never allocates
@@ -71,24 +79,24 @@ pub fn Monitor.observe(edit self, frame: [u8], time: Int) {
   claim never panics
   claim terminates
 
-  made = if @latest is some(latest) and time < latest.time {
+  frame_calls = if @latest is some(latest) and time < latest.time {
     calls.both_stop(:clock)
   } else {
     calls.of_frame(@setup, frame)
   }
 
   if edit @latest is some(latest) and latest.time == time {
-    latest.calls.join(made)
+    latest.calls.join(frame_calls)
     return
   }
 
   if @is_late(time) {
     @earlier = Easing.new(@setup.count)
   } else if @latest is some(latest) {
-    @earlier.record(latest.calls.plain.pace(), latest.calls.cautious)
+    @earlier.record(latest.calls.call(), latest.calls.cautious_call)
   }
 
-  @latest = Latest { time, calls: made }
+  @latest = Latest { time, calls: frame_calls }
 }
 
 // Returns the verdict at this time. Ask on every cycle, since a frame can go stale between two.
@@ -97,9 +105,9 @@ pub fn Monitor.verdict(self, now: Int) -> Verdict {
     none => result == :stop(:no_frame_yet)
     some(time) if now > time + @setup.timeout => result == :stop(:late)
     some(time) if now < time => result == :stop(:clock)
-    some(_) if @pace() == @call().pace() => result == @call()
+    some(_) if @pace() == @latest_call() => result == @latest_call_with_reason()
     some(_) => result.pace() == @pace()
-      and @call().pace().allows(@pace())
+      and @latest_call().allows(@pace())
       and result is :stop(:holding) | :slow(:holding)
   }
 
@@ -113,8 +121,8 @@ pub fn Monitor.verdict(self, now: Int) -> Verdict {
   if now < latest.time { return :stop(:clock) }
 
   var easing = @earlier
-  easing.record(latest.calls.plain.pace(), latest.calls.cautious)
-  if latest.calls.plain.pace() == easing.pace { return latest.calls.plain }
+  easing.record(latest.calls.call(), latest.calls.cautious_call)
+  if latest.calls.call() == easing.pace { return latest.calls.call_with_reason }
 
   // The pace is never looser than the latest call, so here it's stricter.
   if easing.pace is :slow { :slow(:holding) } else { :stop(:holding) }
@@ -125,20 +133,26 @@ fn Monitor.is_late(self, time: Int) -> Bool {
   @latest is some(latest) and i128(time) - i128(latest.time) > @setup.timeout
 }
 
-// The monitor as claims see it. These are the latest time, and the two calls of its frames.
+// The monitor as claims see it. The "latest" ones cover the frames at the latest time, as one.
 pub spec fn Monitor.latest_time(self) -> Int? { @latest?.time }
-pub spec fn Monitor.call(self) -> Verdict { @latest?.calls.plain else :stop(:no_frame_yet) }
-pub spec fn Monitor.cautious(self) -> Pace { @latest?.calls.cautious else :stop }
+pub spec fn Monitor.latest_call(self) -> Pace { @latest_call_with_reason().pace() }
+pub spec fn Monitor.latest_cautious_call(self) -> Pace { @latest?.calls.cautious_call else :stop }
 
-// The pace before those frames, and each earlier time's cautious call since the monitor was new.
-pub spec fn Monitor.earlier_pace(self) -> Pace { @earlier.pace }
-pub spec fn Monitor.earlier_calls(self) -> [Pace] { @earlier.cautious_calls }
-
-// The same two, with the latest frames. The pace is that of the verdict while they're fresh.
-pub spec fn Monitor.pace(self) -> Pace {
-  next_pace(@earlier_pace(), @call().pace(), @cautious_calls(), @setup.count)
+pub spec fn Monitor.latest_call_with_reason(self) -> Verdict {
+  @latest?.calls.call_with_reason else :stop(:no_frame_yet)
 }
 
-pub spec fn Monitor.cautious_calls(self) -> [Pace] {
-  if @latest is none { [] } else { @earlier_calls() + [@cautious()] }
+// The "earlier" ones cover the times before that, since the monitor last started afresh. They're
+// the pace that those times left, and a cautious call for each of them.
+pub spec fn Monitor.earlier_pace(self) -> Pace { @earlier.pace }
+pub spec fn Monitor.earlier_cautious_calls(self) -> [Pace] { @earlier.cautious_calls }
+
+// These two cover the earlier times and the latest. The pace is that of the verdict while the
+// latest frames are fresh.
+pub spec fn Monitor.pace(self) -> Pace {
+  next_pace(@earlier_pace(), @latest_call(), @all_cautious_calls(), @setup.count)
+}
+
+pub spec fn Monitor.all_cautious_calls(self) -> [Pace] {
+  if @latest is none { [] } else { @earlier_cautious_calls() + [@latest_cautious_call()] }
 }

@@ -101,8 +101,8 @@ pub fn it_eases_on_time(setup: Setup, batches: [Batch], pace: Pace) -> List<Bool
 
   var monitor = Monitor.new(setup), allowed = List<Bool>()
   for at, batch in batches {
-    spec calls = monitor.cautious_calls()
-    spec first = at - calls.size
+    spec cautious_calls = monitor.all_cautious_calls()
+    spec first = at - cautious_calls.size
 
     invariant monitor.setup == setup and allowed.size == at and first >= 0
     invariant every done in 0..at { is_on_time(setup, batches, pace, allowed, done) }
@@ -113,11 +113,12 @@ pub fn it_eases_on_time(setup: Setup, batches: [Batch], pace: Pace) -> List<Bool
         and allowed[at - 1] == monitor.pace().allows(pace)
     }
 
-    // The monitor's calls are those of the batches since the last late gap.
+    // The monitor's cautious calls are those of the batches since the last late gap.
     invariant at == 0 or first < at and not follows_in_time(setup, batches, first)
     invariant every done in first + 1..at { follows_in_time(setup, batches, done) }
     invariant every done in first..at {
-      calls[done - first].allows(pace) == all_allow(setup, batches[done].frames, setup.margin, pace)
+      cautious_calls[done - first].allows(pace)
+        == all_allow(setup, batches[done].frames, setup.margin, pace)
     }
 
     give_all(edit monitor, batch.frames, batch.time)
@@ -172,18 +173,19 @@ fn give_all(edit monitor: Monitor, frames: [List<u8>], time: Int) {
 
 spec fn is_after(monitor: Monitor, before: Monitor, frames: [List<u8>], time: Int) -> Bool {
   setup = before.setup
-  (call, cautious) = (strictest(setup, frames, 0), strictest(setup, frames, setup.margin))
-  calls = (monitor.call().pace(), monitor.cautious())
+  (call, cautious_call) = (strictest(setup, frames, 0), strictest(setup, frames, setup.margin))
+  calls = (monitor.latest_call(), monitor.latest_cautious_call())
   monitor.setup == setup and monitor.latest_time() == time and match before.latest_time() {
     some(then) if time == then => monitor.earlier_pace() == before.earlier_pace()
-      and monitor.earlier_calls() == before.earlier_calls()
-      and calls == (stricter(before.call().pace(), call), stricter(before.cautious(), cautious))
+      and monitor.earlier_cautious_calls() == before.earlier_cautious_calls()
+      and monitor.latest_call() == stricter(before.latest_call(), call)
+      and monitor.latest_cautious_call() == stricter(before.latest_cautious_call(), cautious_call)
     some(then) if time <= then + setup.timeout => monitor.earlier_pace() == before.pace()
-      and monitor.earlier_calls() == before.cautious_calls()
-      and calls == if time < then { (Pace.stop, Pace.stop) } else { (call, cautious) }
+      and monitor.earlier_cautious_calls() == before.all_cautious_calls()
+      and calls == if time < then { (Pace.stop, Pace.stop) } else { (call, cautious_call) }
     else => monitor.earlier_pace() is :stop
-      and monitor.earlier_calls().size == 0
-      and calls == (call, cautious)
+      and monitor.earlier_cautious_calls().size == 0
+      and calls == (call, cautious_call)
   }
 }
 
@@ -234,21 +236,21 @@ pub fn holding_hides_nothing(take monitor: Monitor, frames: [List<u8>], time: In
   // The monitor keeps the call of the first of the strictest frames so far.
   spec var kept = 0
   for at, frame in frames {
-    spec call = monitor.call()
+    spec latest_call = monitor.latest_call()
 
     invariant if at == 0 {
       kept == 0 and (monitor.latest_time() is not some(then) or then < time)
     } else {
       monitor.latest_time() == time
         and 0 <= kept < at
-        and call.pace() == call_of(setup, frames[kept], 0)
-        and has_right_reason(call, setup, frames[kept])
+        and latest_call == call_of(setup, frames[kept], 0)
+        and has_right_reason(monitor.latest_call_with_reason(), setup, frames[kept])
     }
 
-    invariant every done in 0..at { call_of(setup, frames[done], 0).allows(call.pace()) }
-    invariant every done in 0..kept { call_of(setup, frames[done], 0) != call.pace() }
+    invariant every done in 0..at { call_of(setup, frames[done], 0).allows(latest_call) }
+    invariant every done in 0..kept { call_of(setup, frames[done], 0) != latest_call }
 
-    spec kept = if at > 0 and call_of(setup, frame, 0).allows(call.pace()) { kept } else { at }
+    spec kept = if at > 0 and call_of(setup, frame, 0).allows(latest_call) { kept } else { at }
     monitor.observe(frame, time)
   }
 
@@ -267,11 +269,13 @@ pub fn a_copy_changes_nothing(
 
   monitor.observe(frame, time)
   for other in between {
+    spec setup = monitor.setup
+
     invariant monitor.latest_time() == time
 
     // Repeats only tighten the calls, so the copy can't call for anything stricter.
-    invariant call_of(monitor.setup, frame, 0).allows(monitor.call().pace())
-    invariant call_of(monitor.setup, frame, monitor.setup.margin).allows(monitor.cautious())
+    invariant call_of(setup, frame, 0).allows(monitor.latest_call())
+    invariant call_of(setup, frame, setup.margin).allows(monitor.latest_cautious_call())
 
     monitor.observe(other, time)
   }
@@ -310,9 +314,11 @@ pub fn a_repeat_never_eases_it_sooner(
 spec fn is_no_looser(one: Monitor, other: Monitor) -> Bool {
   one.setup == other.setup
     and one.latest_time() == other.latest_time()
-    and other.call().pace().allows(one.call().pace())
-    and other.cautious().allows(one.cautious())
+    and other.latest_call().allows(one.latest_call())
+    and other.latest_cautious_call().allows(one.latest_cautious_call())
     and other.earlier_pace().allows(one.earlier_pace())
-    and one.earlier_calls().size == other.earlier_calls().size
-    and every at, call in one.earlier_calls() { other.earlier_calls()[at].allows(call) }
+    and one.earlier_cautious_calls().size == other.earlier_cautious_calls().size
+    and every at, cautious_call in one.earlier_cautious_calls() {
+      other.earlier_cautious_calls()[at].allows(cautious_call)
+    }
 }
