@@ -1,5 +1,7 @@
-// Keeps the verdict from flapping. It gets stricter at once, but only eases after enough frames.
+// Keeps the verdict from flapping. It gets stricter at once, but only eases once the frames at
+// enough times in a row allow it.
 
+import ./calls { Calls }
 import ./verdict { Pace }
 
 must not panic
@@ -14,7 +16,7 @@ pub type Easing {
   slow_run: Int,
   go_run: Int,
 
-  // Every cautious call so far. Only proofs have this, so it takes no time or memory.
+  // The cautious call of each time so far. Only proofs have this, so it takes no time or memory.
   pub readonly cautious_calls: ProofOnly<List<Pace>>,
 }
   claim @count >= 1
@@ -27,16 +29,17 @@ pub fn Easing.new(count: Int) -> Easing {
   Easing { pace: :stop, count, slow_run: 0, go_run: 0, cautious_calls: proof_only([]) }
 }
 
-// Takes in one frame's two calls.
-pub fn Easing.record(edit self, call: Pace, cautious_call: Pace) {
-  claim @count == old @count and @cautious_calls == old @cautious_calls + [cautious_call]
-  claim @pace == next_pace(old @pace, call, @cautious_calls, @count)
+// Takes in one time's calls, which are the strictest of all the frames at that time.
+pub fn Easing.record(edit self, calls: Calls) {
+  claim @count == old @count and @cautious_calls == old @cautious_calls + [calls.cautious_call]
+  claim @pace == next_pace(old @pace, calls.call(), @cautious_calls, @count)
 
-  @cautious_calls = proof_only(@cautious_calls + [cautious_call])
-  @slow_run = next_run(@slow_run, cautious_call.allows(:slow), @count)
-  @go_run = next_run(@go_run, cautious_call.allows(:go), @count)
+  @cautious_calls = proof_only(@cautious_calls + [calls.cautious_call])
+  @slow_run = next_run(@slow_run, calls.cautious_call.allows(:slow), @count)
+  @go_run = next_run(@go_run, calls.cautious_call.allows(:go), @count)
   eased: Pace = if @go_run == @count { :go } else if @slow_run == @count { :slow } else { :stop }
 
+  call = calls.call()
   if not call.allows(@pace) { @pace = call } else if eased.allows(@pace) { @pace = eased }
 }
 

@@ -90,10 +90,11 @@ pub fn Monitor.observe(edit self, frame: [u8], time: Int) {
     return
   }
 
+  // No repeat can join the frames before this one now, so their calls are final.
   if @is_late(time) {
     @earlier = Easing.new(@setup.count)
   } else if @latest is some(latest) {
-    @earlier.record(latest.calls.call(), latest.calls.cautious_call)
+    @earlier.record(latest.calls)
   }
 
   @latest = Latest { time, calls: frame_calls }
@@ -120,12 +121,14 @@ pub fn Monitor.verdict(self, now: Int) -> Verdict {
   if @is_late(now) { return :stop(:late) }
   if now < latest.time { return :stop(:clock) }
 
-  var easing = @earlier
-  easing.record(latest.calls.call(), latest.calls.cautious_call)
-  if latest.calls.call() == easing.pace { return latest.calls.call_with_reason }
+  // A repeat may still tighten the latest calls, so they're only recorded in a throwaway copy. The
+  // next question starts from `earlier` again, which is how a repeat can take back an easing.
+  var provisional = @earlier
+  provisional.record(latest.calls)
+  if latest.calls.call() == provisional.pace { return latest.calls.call_with_reason }
 
   // The pace is never looser than the latest call, so here it's stricter.
-  if easing.pace is :slow { :slow(:holding) } else { :stop(:holding) }
+  if provisional.pace is :slow { :slow(:holding) } else { :stop(:holding) }
 }
 
 // Two Ints can be too far apart for their difference to fit in one.
