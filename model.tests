@@ -7,6 +7,7 @@ import ./frames { raw_frame }
 import ./scanframe { Monitor, Reason, Setup, Verdict }
 import ./usual { dropped, four_meters, infinite, mm, nan, usual }
 
+// The paces, from strictest to loosest.
 const stop = 0
 const slow = 1
 const go = 2
@@ -35,19 +36,19 @@ fn Sent.distance(self, sector: Int) -> Int {
     else panic("a sector has a beam")
 }
 
-// `frames` and `cautious_calls` go back to when the monitor was last new. Frames in a row that
-// share a time have one cautious call, and `verdict_before` is from before the latest of those
+// `frames` and `cautious_calls` go back to when the monitor last started afresh. Frames in a row
+// that share a time have one cautious call, and `pace_before` is from before the latest of those
 // rows.
 type Model {
   setup: Setup,
   frames: List<Sent> = [],
   cautious_calls: List<Int> = [],
-  verdict_before: Int = stop,
-  verdict: Int = stop,
+  pace_before: Int = stop,
+  pace: Int = stop,
 }
 
 // The positions of the frames in a row that share the latest time.
-fn Model.latest(self) -> List<Int> {
+fn Model.latest_positions(self) -> List<Int> {
   time = @frames[@frames.size - 1].time
   first = (@frames.find_last_where(sent => sent.time != time) else -1) + 1
   List.filled_by(@frames.size - first, i => first + i)
@@ -83,17 +84,17 @@ fn Model.give(edit self, take sent: Sent) {
   // A repeat undoes the frames at its time, and they're all taken again as one.
   if @frames.last()?.time == sent.time {
     _ = @cautious_calls.pop()
-    @verdict = @verdict_before
+    @pace = @pace_before
   }
 
-  @verdict_before = @verdict
+  @pace_before = @pace
   @frames.push(sent)
-  call = strictest(@latest().map(at => @call(at, 0)))
-  @cautious_calls.push(strictest(@latest().map(at => @call(at, @setup.margin))))
-  if call < @verdict {
-    @verdict = call
+  call = strictest(@latest_positions().map(at => @call(at, 0)))
+  @cautious_calls.push(strictest(@latest_positions().map(at => @call(at, @setup.margin))))
+  if call < @pace {
+    @pace = call
   } else if @cautious_calls.size >= @setup.count {
-    @verdict = max(@verdict, strictest(@cautious_calls.last_items(@setup.count)))
+    @pace = max(@pace, strictest(@cautious_calls.last_items(@setup.count)))
   }
 }
 
@@ -101,16 +102,16 @@ fn Model.ask(self, now: Int) -> Verdict {
   latest = @frames.last() else return :stop(:no_frame_yet)
   if now > latest.time + @setup.timeout { return :stop(:late) }
   if now < latest.time { return :stop(:clock) }
-  if @verdict == go { return :go }
-  if @verdict == slow { :slow(@reason()) } else { :stop(@reason()) }
+  if @pace == go { return :go }
+  if @pace == slow { :slow(@reason()) } else { :stop(@reason()) }
 }
 
 fn Model.reason(self) -> Reason {
-  latest = @latest()
-  first = latest.first_where(at => @call(at, 0) == @verdict) else return :holding
+  positions = @latest_positions()
+  first = positions.first_where(at => @call(at, 0) == @pace) else return :holding
   if @fault(first) is some(fault) { return fault }
   sent = @frames[first]
-  sector = @sector_calls(first, 0).find(@verdict) else panic("a sector calls for it")
+  sector = @sector_calls(first, 0).find(@pace) else panic("a sector calls for it")
   if sent.beams(sector).first_where(beam => sent.is_blind(beam)) is some(beam) {
     return :blind(sector, beam)
   }

@@ -112,7 +112,7 @@ test "repeats don't count toward easing" {
   expect monitor.see(open(), 70) == :go
 }
 
-test "a looser repeat is passed over, and the same bytes a millisecond later are a new frame" {
+test "a looser repeat changes nothing, but the same bytes a millisecond later count" {
   var monitor = going_on_repeats()
   expect monitor.see(ahead(499), 40) == :stop(:near(1, 499))
   expect monitor.see_at_each(open(), [40, 40, 40]) == List.filled(3, Verdict.stop(:near(1, 499)))

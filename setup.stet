@@ -16,8 +16,9 @@ pub data Setup {
   stop_limits: List<Int>,
   slow_limits: List<Int>,
 
-  // The verdict only eases once `count` frames in a row have cleared the limits by `margin`. So
-  // each limit plus the margin must be within the scanner's reach, or it holds forever.
+  // The verdict only eases once every frame at the last `count` times has cleared the limits by
+  // `margin`. So each limit plus the margin must be within the scanner's reach, or it holds
+  // forever.
   margin: Int,
   count: Int,
 
