@@ -118,10 +118,10 @@ pub fn it_eases_on_time(setup: Setup, batches: [Batch], pace: Pace) -> List<Bool
     invariant every done in first + 1..at { follows_in_time(setup, batches, done) }
     invariant every done in first..at {
       cautious_calls[done - first].allows(pace)
-        == all_allow(setup, batches[done].frames, setup.margin, pace)
+        == all_allow(setup, batches[done], setup.margin, pace)
     }
 
-    give_all(edit monitor, batch.frames, batch.time)
+    give_all(edit monitor, batch)
     allowed.push(monitor.verdict(batch.time).pace().allows(pace))
   }
 
@@ -140,12 +140,12 @@ spec fn are_clear(setup: Setup, batches: [Batch], pace: Pace, first: Int, last: 
   require last < batches.size
 
   first >= 0
-    and (every at in first..=last { all_allow(setup, batches[at].frames, setup.margin, pace) })
+    and (every at in first..=last { all_allow(setup, batches[at], setup.margin, pace) })
     and every at in first + 1..=last { follows_in_time(setup, batches, at) }
 }
 
-spec fn all_allow(setup: Setup, frames: [List<u8>], margin: Int, pace: Pace) -> Bool {
-  every frame in frames { call_of(setup, frame, margin).allows(pace) }
+spec fn all_allow(setup: Setup, batch: Batch, margin: Int, pace: Pace) -> Bool {
+  every frame in batch.frames { call_of(setup, frame, margin).allows(pace) }
 }
 
 spec fn follows_in_time(setup: Setup, batches: [Batch], at: Int) -> Bool {
@@ -153,27 +153,27 @@ spec fn follows_in_time(setup: Setup, batches: [Batch], at: Int) -> Bool {
 }
 
 // Frames that share a time leave a monitor as one frame would, that had their strictest calls.
-fn give_all(edit monitor: Monitor, frames: [List<u8>], time: Int) {
-  claim if frames.size == 0 {
+fn give_all(edit monitor: Monitor, batch: Batch) {
+  claim if batch.frames.size == 0 {
     identical(monitor, old monitor)
   } else {
-    is_after(monitor, old monitor, frames, time)
+    is_after(monitor, old monitor, batch)
   }
 
-  for at, frame in frames {
+  for at, frame in batch.frames {
     invariant if at == 0 {
       identical(monitor, old monitor)
     } else {
-      is_after(monitor, old monitor, frames[..at], time)
+      is_after(monitor, old monitor, Batch { ..batch, frames: batch.frames[..at] })
     }
 
-    monitor.observe(frame, time)
+    monitor.observe(frame, batch.time)
   }
 }
 
-spec fn is_after(monitor: Monitor, before: Monitor, frames: [List<u8>], time: Int) -> Bool {
-  setup = before.setup
-  (call, cautious_call) = (strictest(setup, frames, 0), strictest(setup, frames, setup.margin))
+spec fn is_after(monitor: Monitor, before: Monitor, batch: Batch) -> Bool {
+  (setup, time) = (before.setup, batch.time)
+  (call, cautious_call) = (strictest(setup, batch, 0), strictest(setup, batch, setup.margin))
   calls = (monitor.latest_call(), monitor.latest_cautious_call())
   monitor.setup == setup and monitor.latest_time() == time and match before.latest_time() {
     some(then) if time == then => monitor.earlier_pace() == before.earlier_pace()
@@ -189,9 +189,9 @@ spec fn is_after(monitor: Monitor, before: Monitor, frames: [List<u8>], time: In
   }
 }
 
-spec fn strictest(setup: Setup, frames: [List<u8>], margin: Int) -> Pace {
-  if all_allow(setup, frames, margin, :go) { return :go }
-  if all_allow(setup, frames, margin, :slow) { :slow } else { :stop }
+spec fn strictest(setup: Setup, batch: Batch, margin: Int) -> Pace {
+  if all_allow(setup, batch, margin, :go) { return :go }
+  if all_allow(setup, batch, margin, :slow) { :slow } else { :stop }
 }
 
 pub data Arrival { frame: List<u8>, time: Int }
@@ -201,17 +201,17 @@ pub data Arrival { frame: List<u8>, time: Int }
 pub fn order_makes_no_difference(
   take one: Monitor,
   batch: Batch,
-  reordered: [List<u8>],
+  reordered: Batch,
   later: [Arrival],
   now: Int,
 ) -> Bool {
-  proved require is_permutation(batch.frames, reordered)
+  proved require batch.time == reordered.time, is_permutation(batch.frames, reordered.frames)
 
   claim result
 
   var other = copy one
-  give_all(edit one, batch.frames, batch.time)
-  give_all(edit other, reordered, batch.time)
+  give_all(edit one, batch)
+  give_all(edit other, reordered)
   for arrival in later {
     invariant is_no_looser(one, other) and is_no_looser(other, one)
 
@@ -224,10 +224,12 @@ pub fn order_makes_no_difference(
 
 // Gives a monitor frames that share a time. The first that calls for the verdict gives the reason,
 // so "holding" never hides what keeps the robot back.
-pub fn holding_hides_nothing(take monitor: Monitor, frames: [List<u8>], time: Int) -> Verdict {
-  proved require frames.size > 0, monitor.latest_time() is not some(then) or then < time
+pub fn holding_hides_nothing(take monitor: Monitor, batch: Batch) -> Verdict {
+  proved require batch.frames.size > 0
+  proved require monitor.latest_time() is not some(then) or then < batch.time
 
   spec setup = (old monitor).setup
+  spec frames = batch.frames
   claim match frames.find_where(frame => call_of(setup, frame, 0) == result.pace()) {
     some(first) => has_right_reason(result, setup, frames[first])
     none => result is :stop(:holding) | :slow(:holding)
@@ -235,13 +237,13 @@ pub fn holding_hides_nothing(take monitor: Monitor, frames: [List<u8>], time: In
 
   // The monitor keeps the call of the first of the strictest frames so far.
   spec var kept = 0
-  for at, frame in frames {
+  for at, frame in batch.frames {
     spec latest_call = monitor.latest_call()
 
     invariant if at == 0 {
-      kept == 0 and (monitor.latest_time() is not some(then) or then < time)
+      kept == 0 and (monitor.latest_time() is not some(then) or then < batch.time)
     } else {
-      monitor.latest_time() == time
+      monitor.latest_time() == batch.time
         and 0 <= kept < at
         and latest_call == call_of(setup, frames[kept], 0)
         and has_right_reason(monitor.latest_call_with_reason(), setup, frames[kept])
@@ -251,10 +253,10 @@ pub fn holding_hides_nothing(take monitor: Monitor, frames: [List<u8>], time: In
     invariant every done in 0..kept { call_of(setup, frames[done], 0) != latest_call }
 
     spec kept = if at > 0 and call_of(setup, frame, 0).allows(latest_call) { kept } else { at }
-    monitor.observe(frame, time)
+    monitor.observe(frame, batch.time)
   }
 
-  monitor.verdict(time)
+  monitor.verdict(batch.time)
 }
 
 // Giving a frame again at the same time leaves the monitor exactly as it was, so no verdict or
@@ -262,26 +264,16 @@ pub fn holding_hides_nothing(take monitor: Monitor, frames: [List<u8>], time: In
 pub fn a_copy_changes_nothing(
   take monitor: Monitor,
   frame: [u8],
-  between: [List<u8>],
-  time: Int,
+  between: Batch,
 ) -> ProofOnly<Bool> {
   claim result
 
-  monitor.observe(frame, time)
-  for other in between {
-    spec setup = monitor.setup
+  monitor.observe(frame, between.time)
+  give_all(edit monitor, between)
 
-    invariant monitor.latest_time() == time
-
-    // Repeats only tighten the calls, so the copy can't call for anything stricter.
-    invariant call_of(setup, frame, 0).allows(monitor.latest_call())
-    invariant call_of(setup, frame, setup.margin).allows(monitor.latest_cautious_call())
-
-    monitor.observe(other, time)
-  }
-
+  // Repeats only tighten the calls, so the copy can't call for anything stricter.
   spec before = monitor
-  monitor.observe(frame, time)
+  monitor.observe(frame, between.time)
   proof_only(identical(monitor, before))
 }
 
