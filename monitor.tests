@@ -1,8 +1,13 @@
 import ./frames { frame_of, raw_frame }
 import ./scanframe { Reason, decode }
-import ./usual { ahead, dropped, four_meters, infinite, mm, nan, open, open_but, usual }
+import ./usual {
+  ahead, blind, cut, dropped, four_meters, infinite, mm, moved, nan, open, open_but, usual,
+}
 
 const stop_holding: Verdict = :stop(:holding)
+
+// The reason that a `cut` frame gives.
+const too_short: Reason = :rejected(:wrong_size(21, 20))
 
 // Gives a frame, and asks at that frame's own time.
 fn Monitor.see(edit self, frame: [u8], time: Int) -> Verdict {
@@ -16,10 +21,18 @@ fn Monitor.see_at_each(edit self, frame: [u8], times: [Int]) -> List<Verdict> {
   verdicts
 }
 
-// A monitor with the usual setup, whose latest frame was at 30 and gave go.
+// A monitor with the usual setup, which eased to go at 30, the time of its latest frame.
 fn going() -> Monitor {
   var monitor = Monitor.new(usual)
   for time in [10, 20, 30] { monitor.observe(open(), time) }
+  monitor
+}
+
+// A monitor that an obstacle stopped at 40, and that has had open frames at 50 and 60.
+fn holding() -> Monitor {
+  var monitor = going()
+  monitor.observe(ahead(499), 40)
+  for time in [50, 60] { monitor.observe(open(), time) }
   monitor
 }
 
@@ -52,7 +65,7 @@ test "a question that's late or early gets stop, and changes nothing" {
   expect monitor.verdict(130) == :go
 }
 
-test "a late frame finds the monitor as new, and one at the timeout doesn't" {
+test "a late frame starts the monitor afresh, and one at the timeout doesn't" {
   var late = going(), just_in_time = going()
   expect late.see_at_each(open(), [131, 141, 151]) == [stop_holding, stop_holding, :go]
   expect just_in_time.see(open(), 130) == :go
@@ -67,19 +80,20 @@ test "a frame that's timed earlier stops it, and later times are measured from t
 
 test "a rejected frame or another layout stops it" {
   var monitor = going()
-  expect monitor.see(open()[..20], 40) == :stop(:rejected(:wrong_size(21, 20)))
+  expect monitor.see(cut(), 40) == :stop(too_short)
   expect monitor.see_at_each(open(), [50, 60]) == [stop_holding, stop_holding]
 
-  moved = raw_frame(6, [1, 4, 6], [four_meters; 6])
-  expect decode(moved).millimeters() == [4000, 4000, 4000]
-  expect monitor.see(moved, 70) == :stop(:other_layout)
+  expect decode(moved()).millimeters() == [4000, 4000, 4000]
+  expect monitor.see(moved(), 70) == :stop(:other_layout)
   expect monitor.see_at_each(open(), [80, 90, 100]) == [stop_holding, stop_holding, :go]
 }
 
 test "a blind sector is told from a near obstacle" {
-  var blind = going(), near = going()
-  expect blind.see(open_but([(2, 0), (3, nan), (5, dropped)]), 40) == :stop(:blind(1, 3))
-  expect near.see(open_but([(0, mm(500)), (2, 0), (5, dropped)]), 40) == :stop(:near(1, 0))
+  var monitor = going()
+  expect monitor.see(open_but([(2, 0), (3, nan), (5, dropped)]), 40) == :stop(:blind(1, 3))
+
+  monitor = going()
+  expect monitor.see(open_but([(0, mm(500)), (2, 0), (5, dropped)]), 40) == :stop(:near(1, 0))
 }
 
 test "a reason about time comes before one about the frame" {
@@ -90,50 +104,43 @@ test "a reason about time comes before one about the frame" {
   expect monitor.see([], 39) == :stop(:clock)
 }
 
-// A monitor like `going`'s, from a link that repeats its frames.
-fn going_on_repeats() -> Monitor {
+test "repeats don't count toward the first easing" {
   var monitor = Monitor.new(usual)
   expect monitor.see_at_each(open(), [0, 0, 0, 20, 20]) == List.filled(5, stop_holding)
   expect monitor.see(open(), 30) == :go
-  monitor
 }
 
 test "a repeat leaves go in place, and doesn't put off the timeout" {
-  var monitor = going_on_repeats()
+  var monitor = going()
   expect monitor.see(open(), 30) == :go
   expect monitor.verdict(130) == :go
   expect monitor.verdict(131) == :stop(:late)
 }
 
 test "repeats don't count toward easing" {
-  var monitor = going_on_repeats()
+  var monitor = going()
   expect monitor.see_at_each(ahead(1499), [40, 40]) == List.filled(2, Verdict.slow(:near(1, 1499)))
   expect monitor.see_at_each(open(), [50, 50, 60, 60]) == List.filled(4, Verdict.slow(:holding))
   expect monitor.see(open(), 70) == :go
 }
 
 test "a looser repeat changes nothing, but the same bytes a millisecond later count" {
-  var monitor = going_on_repeats()
+  var monitor = going()
   expect monitor.see(ahead(499), 40) == :stop(:near(1, 499))
   expect monitor.see_at_each(open(), [40, 40, 40]) == List.filled(3, Verdict.stop(:near(1, 499)))
   expect monitor.see_at_each(open(), [41, 42, 43]) == [stop_holding, stop_holding, :go]
 }
 
-test "a repeat of a rejected frame keeps its reason" {
-  var monitor = going_on_repeats()
-  expect monitor.see_at_each(open()[..20], [40, 40])
-    == List.filled(2, Verdict.stop(:rejected(:wrong_size(21, 20))))
-  expect monitor.see_at_each(open(), [50, 60, 70]) == [stop_holding, stop_holding, :go]
-}
-
-test "a repeat of a clock fault leaves it in place" {
-  var monitor = going_on_repeats()
-  expect monitor.see_at_each(open(), [29, 29]) == List.filled(2, Verdict.stop(:clock))
+test "a repeat of a clock fault leaves it in place, even if the repeat is rejected" {
+  var monitor = going()
+  expect monitor.see(open(), 29) == :stop(:clock)
+  expect monitor.see(each(open(), cut()), 29) == :stop(:clock)
+  expect monitor.verdict(30) == :stop(:clock)
   expect monitor.see_at_each(open(), [30, 31, 32]) == [stop_holding, stop_holding, :go]
 }
 
 test "repeats don't count after a late gap either" {
-  var monitor = going_on_repeats()
+  var monitor = going()
   expect monitor.see_at_each(open(), [131, 131, 141, 141]) == List.filled(4, stop_holding)
   expect monitor.see(open(), 151) == :go
 }
@@ -143,13 +150,6 @@ test "a repeat that calls for something stricter becomes the verdict" {
   expect monitor.see(ahead(1499), 30) == :slow(:near(1, 1499))
   expect monitor.see(ahead(499), 30) == :stop(:near(1, 499))
   expect monitor.see(open(), 30) == :stop(:near(1, 499))
-}
-
-test "a repeat that's blind, rejected or of another layout stops it" {
-  var blind = going(), cut = going(), moved = going()
-  expect blind.see(open_but([(3, nan)]), 30) == :stop(:blind(1, 3))
-  expect cut.see(open()[..20], 30) == :stop(:rejected(:wrong_size(21, 20)))
-  expect moved.see(raw_frame(6, [1, 4, 6], [four_meters; 6]), 30) == :stop(:other_layout)
 }
 
 test "a different repeat that's no stricter than the verdict leaves the pace as it was" {
@@ -163,20 +163,16 @@ test "a different repeat that's no stricter than the verdict leaves the pace as 
   expect monitor.see_at_each(open(), [60, 70, 80]) == [:slow(:holding), :slow(:holding), :go]
 }
 
-test "easing from a stricter repeat takes the count and the margin" {
-  var clear = going(), close = going()
-  expect clear.see(ahead(499), 30) == :stop(:near(1, 499))
-  expect clear.see_at_each(open(), [31, 32, 33]) == [stop_holding, stop_holding, :go]
-  expect close.see(ahead(499), 30) == :stop(:near(1, 499))
-  expect close.see_at_each(ahead(599), [31, 32, 33]) == List.filled(3, stop_holding)
+test "after a repeat stops it, frames within the margin don't ease it" {
+  var monitor = going()
+  expect monitor.see(ahead(499), 30) == :stop(:near(1, 499))
+  expect monitor.see_at_each(ahead(599), [31, 32, 33]) == List.filled(3, stop_holding)
 }
 
-// A monitor that an obstacle stopped at 40, and that has had open frames at 50 and 60.
-fn holding() -> Monitor {
+test "after an obstacle stops it, it holds for the whole count" {
   var monitor = going()
   expect monitor.see(ahead(499), 40) == :stop(:near(1, 499))
-  expect monitor.see_at_each(open(), [50, 60]) == [stop_holding, stop_holding]
-  monitor
+  expect monitor.see_at_each(open(), [50, 60, 70]) == [stop_holding, stop_holding, :go]
 }
 
 test "while it holds, the first repeat that calls for the verdict gives the reason" {
@@ -186,18 +182,24 @@ test "while it holds, the first repeat that calls for the verdict gives the reas
   }
 }
 
-test "after a repeat stops it, it holds for the whole count" {
+test "a repeat stops it for any fault that a frame would, and it holds for the whole count" {
   (repeat, reason) = each(
     (ahead(499), Reason.near(1, 499)),
-    (copy open()[..20], Reason.rejected(:wrong_size(21, 20))),
-    (open_but([(2, nan)]), Reason.blind(1, 2)),
+    (blind(), Reason.blind(1, 2)),
+    (open_but([(3, nan)]), Reason.blind(1, 3)),
+    (cut(), too_short),
+    (moved(), Reason.other_layout),
     (raw_frame(6, [2, 3, 6], [four_meters; 6]), Reason.other_layout),
   )
 
-  var monitor = going()
-  expect monitor.see(open(), 40) == :go
-  expect monitor.see(repeat, 40) == :stop(reason)
-  expect monitor.see_at_each(open(), [41, 42, 43]) == [stop_holding, stop_holding, :go]
+  // It eases to go at 30, so at 40 it was already going.
+  time = each(30, 40)
+  var monitor = Monitor.new(usual)
+  for earlier in 10..time by 10 { monitor.observe(open(), earlier) }
+  expect monitor.see(open(), time) == :go
+  expect monitor.see(repeat, time) == :stop(reason)
+  expect monitor.see_at_each(open(), [time + 1, time + 2, time + 3])
+    == [stop_holding, stop_holding, :go]
 }
 
 test "after a repeat stops it, it holds for a count of 1,000 too" {
@@ -231,7 +233,10 @@ test "a repeat takes back an easing at its own time, as if it had come first" {
 }
 
 test "a repeat takes back only as much of an easing as it has to" {
-  var monitor = going()
+  var monitor = Monitor.new(usual)
+  expect monitor.see_at_each(open(), [10, 20, 30]) == [stop_holding, stop_holding, :go]
+
+  // This clears the stop limit by the margin, but not the slow limit, so it only eases to slow.
   expect monitor.see(ahead(1500), 30) == :slow(:holding)
 }
 
@@ -246,7 +251,7 @@ test "a cable that delivers damaged copies keeps it stopped" {
   var monitor = going()
   for (time, verdict) in [(40, Verdict.go), (50, stop_holding), (60, stop_holding)] {
     expect monitor.see(open(), time) == verdict
-    expect monitor.see(open()[..20], time) == :stop(:rejected(:wrong_size(21, 20)))
+    expect monitor.see(cut(), time) == :stop(too_short)
   }
 }
 
@@ -320,10 +325,10 @@ test "the largest frames, with a count of 1,000" {
 }
 
 test "of several frames at one time that call for stop, the first gives the reason" {
-  (cut, blind) = (copy open()[..20], open_but([(2, nan)]))
   (frames, reason) = each(
-    ([cut, ahead(499), blind], Reason.rejected(:wrong_size(21, 20))),
-    ([blind, ahead(499), cut], Reason.blind(1, 2)),
+    ([cut(), cut(), cut()], too_short),
+    ([cut(), ahead(499), blind()], too_short),
+    ([blind(), ahead(499), cut()], Reason.blind(1, 2)),
   )
 
   var monitor = going()
@@ -335,14 +340,6 @@ test "a copy that comes after a newer frame is a clock fault" {
   var monitor = going()
   expect monitor.see_at_each(open(), [40, 50, 40]) == [:go, :go, :stop(:clock)]
   expect monitor.see_at_each(open(), [60, 70, 80]) == [stop_holding, stop_holding, :go]
-}
-
-test "a rejected repeat of a clock fault leaves it in place" {
-  var monitor = going()
-  expect monitor.see(open(), 29) == :stop(:clock)
-  expect monitor.see(open()[..20], 29) == :stop(:clock)
-  expect monitor.verdict(30) == :stop(:clock)
-  expect monitor.see_at_each(open(), [30, 31, 32]) == [stop_holding, stop_holding, :go]
 }
 
 test "a repeat that's given after a late question still counts at its own time" {

@@ -34,3 +34,10 @@ pub fn open_but(changes: [(Int, u16)]) -> List<u8> {
 
 pub fn open() -> List<u8> { open_but([]) }
 pub fn ahead(distance: Int) -> List<u8> { open_but([(2, mm(distance))]) }
+pub fn blind() -> List<u8> { open_but([(2, nan)]) }
+
+// An open frame without its last byte.
+pub fn cut() -> List<u8> { copy open()[..20] }
+
+// An open frame with other ends.
+pub fn moved() -> List<u8> { raw_frame(6, [1, 4, 6], [four_meters; 6]) }
