@@ -1,3 +1,5 @@
+// The monitor's rules, each under a heading of its own. usual.tests has the setup and the frames.
+
 import ./frames { frame_of, raw_frame }
 import ./scanframe { Reason, decode }
 import ./usual {
@@ -36,11 +38,7 @@ fn holding() -> Monitor {
   monitor
 }
 
-test "it starts at stop, and goes after three open frames" {
-  var monitor = Monitor.new(usual)
-  expect monitor.verdict(0) == :stop(:no_frame_yet)
-  expect monitor.see_at_each(open(), [10, 20, 30]) == [stop_holding, stop_holding, :go]
-}
+// --- Getting stricter. A stricter call becomes the verdict at once.
 
 test "an obstacle slows and stops it at once" {
   var monitor = going()
@@ -48,34 +46,6 @@ test "an obstacle slows and stops it at once" {
   expect monitor.see(ahead(1499), 50) == :slow(:near(1, 1499))
   expect monitor.see(ahead(500), 60) == :slow(:near(1, 500))
   expect monitor.see(ahead(499), 70) == :stop(:near(1, 499))
-}
-
-test "it holds until three frames clear the limit by the margin" {
-  var monitor = going()
-  expect monitor.see(ahead(499), 40) == :stop(:near(1, 499))
-  expect monitor.see_at_each(ahead(599), [50, 60, 70]) == List.filled(3, stop_holding)
-  expect monitor.see(ahead(600), 80) == stop_holding
-  expect monitor.see_at_each(open(), [90, 100, 110]) == [stop_holding, :slow(:holding), :go]
-}
-
-test "a question that's late or early gets stop, and changes nothing" {
-  monitor = going()
-  expect monitor.verdict(131) == :stop(:late)
-  expect monitor.verdict(29) == :stop(:clock)
-  expect monitor.verdict(130) == :go
-}
-
-test "a late frame starts the monitor afresh, and one at the timeout doesn't" {
-  var late = going(), just_in_time = going()
-  expect late.see_at_each(open(), [131, 141, 151]) == [stop_holding, stop_holding, :go]
-  expect just_in_time.see(open(), 130) == :go
-}
-
-test "a frame that's timed earlier stops it, and later times are measured from that frame" {
-  var monitor = going()
-  expect monitor.see_at_each(open(), [29, 5]) == List.filled(2, Verdict.stop(:clock))
-  expect monitor.verdict(106) == :stop(:late)
-  expect monitor.see_at_each(open(), [15, 25, 35]) == [stop_holding, stop_holding, :go]
 }
 
 test "a rejected frame or another layout stops it" {
@@ -87,6 +57,37 @@ test "a rejected frame or another layout stops it" {
   expect monitor.see(moved(), 70) == :stop(:other_layout)
   expect monitor.see_at_each(open(), [80, 90, 100]) == [stop_holding, stop_holding, :go]
 }
+
+test "two frames that are joined into one are rejected, as they are by plain decoding" {
+  joined = open() + open()
+  var monitor = going()
+  expect monitor.see(joined, 40) == :stop(:rejected(:wrong_size(21, 42)))
+  expect decode(joined) fails :wrong_size(21, 42)
+}
+
+// --- Easing. It takes the count and the margin.
+
+test "it starts at stop, and goes after three open frames" {
+  var monitor = Monitor.new(usual)
+  expect monitor.verdict(0) == :stop(:no_frame_yet)
+  expect monitor.see_at_each(open(), [10, 20, 30]) == [stop_holding, stop_holding, :go]
+}
+
+test "after an obstacle stops it, it holds for the whole count" {
+  var monitor = going()
+  expect monitor.see(ahead(499), 40) == :stop(:near(1, 499))
+  expect monitor.see_at_each(open(), [50, 60, 70]) == [stop_holding, stop_holding, :go]
+}
+
+test "it holds until three frames clear the limit by the margin" {
+  var monitor = going()
+  expect monitor.see(ahead(499), 40) == :stop(:near(1, 499))
+  expect monitor.see_at_each(ahead(599), [50, 60, 70]) == List.filled(3, stop_holding)
+  expect monitor.see(ahead(600), 80) == stop_holding
+  expect monitor.see_at_each(open(), [90, 100, 110]) == [stop_holding, :slow(:holding), :go]
+}
+
+// --- Reasons. The first that applies is given.
 
 test "a blind sector is told from a near obstacle" {
   var monitor = going()
@@ -104,17 +105,78 @@ test "a reason about time comes before one about the frame" {
   expect monitor.see([], 39) == :stop(:clock)
 }
 
+// --- Late frames and questions.
+
+test "a question that's late or early gets stop, and changes nothing" {
+  monitor = going()
+  expect monitor.verdict(131) == :stop(:late)
+  expect monitor.verdict(29) == :stop(:clock)
+  expect monitor.verdict(130) == :go
+}
+
+test "a late frame starts the monitor afresh, and one at the timeout doesn't" {
+  var late = going(), just_in_time = going()
+  expect late.see_at_each(open(), [131, 141, 151]) == [stop_holding, stop_holding, :go]
+  expect just_in_time.see(open(), 130) == :go
+}
+
+test "after a late gap, even slow takes the whole count" {
+  near = Verdict.slow(:near(1, 1000))
+  var late = going(), just_in_time = going()
+  expect late.see_at_each(ahead(1000), [131, 141, 151]) == [stop_holding, stop_holding, near]
+  expect just_in_time.see_at_each(ahead(1000), [130, 141, 151]) == [near, near, near]
+}
+
+test "a dead scanner stays late if a 16-bit clock is widened as README.md says" {
+  monitor = going()
+  var now = 131, previous: u16 = 131
+  for _ in 0..3 * 65_536 {
+    expect monitor.verdict(now) == :stop(:late)
+    reading = previous +% 1
+    now += Int(reading -% previous)
+    previous = reading
+  }
+}
+
+// --- The clock. A time can be any Int, but one that goes back is a fault.
+
+test "a frame that's timed earlier stops it, and later times are measured from that frame" {
+  var monitor = going()
+  expect monitor.see_at_each(open(), [29, 5]) == List.filled(2, Verdict.stop(:clock))
+  expect monitor.verdict(106) == :stop(:late)
+  expect monitor.see_at_each(open(), [15, 25, 35]) == [stop_holding, stop_holding, :go]
+}
+
+test "a copy that comes after a newer frame is a clock fault" {
+  var monitor = going()
+  expect monitor.see_at_each(open(), [40, 50, 40]) == [:go, :go, :stop(:clock)]
+  expect monitor.see_at_each(open(), [60, 70, 80]) == [stop_holding, stop_holding, :go]
+}
+
+test "times can be negative" {
+  var monitor = Monitor.new(usual)
+  expect monitor.see_at_each(open(), [-30, -20, -10]) == [stop_holding, stop_holding, :go]
+  expect monitor.verdict(90) == :go
+  expect monitor.verdict(91) == :stop(:late)
+  expect monitor.verdict(-11) == :stop(:clock)
+}
+
+test "times can be as far apart as two Ints can" {
+  (least, most) = (Int.min_value(), Int.max_value())
+  var monitor = Monitor.new(Setup { ..usual, count: 2, timeout: most })
+  expect monitor.see_at_each(open(), [least, -1]) == [stop_holding, :go]
+  expect monitor.verdict(most - 1) == :go
+  expect monitor.verdict(most) == :stop(:late)
+  expect monitor.see_at_each(open(), [most, least]) == [stop_holding, :stop(:clock)]
+  expect monitor.verdict(most) == :stop(:late)
+}
+
+// --- Repeats add no time, to the count or to the timeout.
+
 test "repeats don't count toward the first easing" {
   var monitor = Monitor.new(usual)
   expect monitor.see_at_each(open(), [0, 0, 0, 20, 20]) == List.filled(5, stop_holding)
   expect monitor.see(open(), 30) == :go
-}
-
-test "a repeat leaves go in place, and doesn't put off the timeout" {
-  var monitor = going()
-  expect monitor.see(open(), 30) == :go
-  expect monitor.verdict(130) == :go
-  expect monitor.verdict(131) == :stop(:late)
 }
 
 test "repeats don't count toward easing" {
@@ -124,32 +186,26 @@ test "repeats don't count toward easing" {
   expect monitor.see(open(), 70) == :go
 }
 
-test "a looser repeat changes nothing, but the same bytes a millisecond later count" {
-  var monitor = going()
-  expect monitor.see(ahead(499), 40) == :stop(:near(1, 499))
-  expect monitor.see_at_each(open(), [40, 40, 40]) == List.filled(3, Verdict.stop(:near(1, 499)))
-  expect monitor.see_at_each(open(), [41, 42, 43]) == [stop_holding, stop_holding, :go]
-}
-
-test "a repeat of a clock fault leaves it in place, even if the repeat is rejected" {
-  var monitor = going()
-  expect monitor.see(open(), 29) == :stop(:clock)
-  expect monitor.see(each(open(), cut()), 29) == :stop(:clock)
-  expect monitor.verdict(30) == :stop(:clock)
-  expect monitor.see_at_each(open(), [30, 31, 32]) == [stop_holding, stop_holding, :go]
-}
-
 test "repeats don't count after a late gap either" {
   var monitor = going()
   expect monitor.see_at_each(open(), [131, 131, 141, 141]) == List.filled(4, stop_holding)
   expect monitor.see(open(), 151) == :go
 }
 
-test "a repeat that calls for something stricter becomes the verdict" {
+test "a repeat leaves go in place, and doesn't put off the timeout" {
   var monitor = going()
-  expect monitor.see(ahead(1499), 30) == :slow(:near(1, 1499))
-  expect monitor.see(ahead(499), 30) == :stop(:near(1, 499))
-  expect monitor.see(open(), 30) == :stop(:near(1, 499))
+  expect monitor.see(open(), 30) == :go
+  expect monitor.verdict(130) == :go
+  expect monitor.verdict(131) == :stop(:late)
+}
+
+// --- A repeat that's no stricter than the verdict leaves a pace from an earlier time alone.
+
+test "a looser repeat changes nothing, but the same bytes a millisecond later count" {
+  var monitor = going()
+  expect monitor.see(ahead(499), 40) == :stop(:near(1, 499))
+  expect monitor.see_at_each(open(), [40, 40, 40]) == List.filled(3, Verdict.stop(:near(1, 499)))
+  expect monitor.see_at_each(open(), [41, 42, 43]) == [stop_holding, stop_holding, :go]
 }
 
 test "a different repeat that's no stricter than the verdict leaves the pace as it was" {
@@ -163,23 +219,20 @@ test "a different repeat that's no stricter than the verdict leaves the pace as 
   expect monitor.see_at_each(open(), [60, 70, 80]) == [:slow(:holding), :slow(:holding), :go]
 }
 
-test "after a repeat stops it, frames within the margin don't ease it" {
+test "a repeat within the margin doesn't tighten it" {
   var monitor = going()
+  expect monitor.see(open(), 40) == :go
+  expect monitor.see(ahead(1550), 40) == :go
+  expect monitor.see(open(), 50) == :go
+}
+
+// --- A stricter repeat becomes the verdict, and the count starts again.
+
+test "a repeat that calls for something stricter becomes the verdict" {
+  var monitor = going()
+  expect monitor.see(ahead(1499), 30) == :slow(:near(1, 1499))
   expect monitor.see(ahead(499), 30) == :stop(:near(1, 499))
-  expect monitor.see_at_each(ahead(599), [31, 32, 33]) == List.filled(3, stop_holding)
-}
-
-test "after an obstacle stops it, it holds for the whole count" {
-  var monitor = going()
-  expect monitor.see(ahead(499), 40) == :stop(:near(1, 499))
-  expect monitor.see_at_each(open(), [50, 60, 70]) == [stop_holding, stop_holding, :go]
-}
-
-test "while it holds, the first repeat that calls for the verdict gives the reason" {
-  var monitor = holding()
-  for frame in [ahead(100), ahead(50), open()] {
-    expect monitor.see(frame, 60) == :stop(:near(1, 100))
-  }
+  expect monitor.see(open(), 30) == :stop(:near(1, 499))
 }
 
 test "a repeat stops it for any fault that a frame would, and it holds for the whole count" {
@@ -211,12 +264,36 @@ test "after a repeat stops it, it holds for a count of 1,000 too" {
   expect monitor.see(open(), 2000) == :go
 }
 
+test "after a repeat stops it, frames within the margin don't ease it" {
+  var monitor = going()
+  expect monitor.see(ahead(499), 30) == :stop(:near(1, 499))
+  expect monitor.see_at_each(ahead(599), [31, 32, 33]) == List.filled(3, stop_holding)
+}
+
 test "after a repeat slows it, it holds for the whole count" {
   var monitor = going()
   expect monitor.see(open(), 40) == :go
   expect monitor.see(ahead(1499), 40) == :slow(:near(1, 1499))
   expect monitor.see_at_each(open(), [41, 42, 43]) == [:slow(:holding), :slow(:holding), :go]
 }
+
+test "a repeat that's given after a late question still counts at its own time" {
+  var monitor = going()
+  expect monitor.verdict(131) == :stop(:late)
+  monitor.observe(ahead(499), 30)
+  expect monitor.verdict(131) == :stop(:late)
+  expect monitor.verdict(130) == :stop(:near(1, 499))
+}
+
+test "a cable that delivers damaged copies keeps it stopped" {
+  var monitor = going()
+  for (time, verdict) in [(40, Verdict.go), (50, stop_holding), (60, stop_holding)] {
+    expect monitor.see(open(), time) == verdict
+    expect monitor.see(cut(), time) == :stop(too_short)
+  }
+}
+
+// --- A repeat within the margin puts off an easing, or takes back one at its own time.
 
 test "a repeat within the margin starts the count again" {
   var monitor = holding()
@@ -240,20 +317,47 @@ test "a repeat takes back only as much of an easing as it has to" {
   expect monitor.see(ahead(1500), 30) == :slow(:holding)
 }
 
-test "a repeat within the margin doesn't tighten it" {
-  var monitor = going()
-  expect monitor.see(open(), 40) == :go
-  expect monitor.see(ahead(1550), 40) == :go
+test "with a count of 1, each stricter repeat takes back more of an easing" {
+  var monitor = Monitor.new(Setup { ..usual, count: 1 })
+  expect monitor.see_at_each(open(), [10, 20, 30]) == [:go, :go, :go]
+  expect monitor.see(ahead(499), 40) == :stop(:near(1, 499))
   expect monitor.see(open(), 50) == :go
+  expect monitor.see(ahead(1550), 50) == :slow(:holding)
+  expect monitor.see(ahead(1000), 50) == :slow(:near(1, 1000))
+  expect monitor.see(ahead(550), 50) == stop_holding
+  expect monitor.see(open(), 51) == :go
 }
 
-test "a cable that delivers damaged copies keeps it stopped" {
+// --- Of the frames that share a time, the first that calls for the verdict gives the reason.
+
+test "of several frames at one time that call for stop, the first gives the reason" {
+  (frames, reason) = each(
+    ([cut(), cut(), cut()], too_short),
+    ([cut(), ahead(499), blind()], too_short),
+    ([blind(), ahead(499), cut()], Reason.blind(1, 2)),
+  )
+
   var monitor = going()
-  for (time, verdict) in [(40, Verdict.go), (50, stop_holding), (60, stop_holding)] {
-    expect monitor.see(open(), time) == verdict
-    expect monitor.see(cut(), time) == :stop(too_short)
+  for frame in frames { expect monitor.see(frame, 40) == :stop(reason) }
+  expect monitor.see_at_each(open(), [50, 60, 70]) == [stop_holding, stop_holding, :go]
+}
+
+test "while it holds, the first repeat that calls for the verdict gives the reason" {
+  var monitor = holding()
+  for frame in [ahead(100), ahead(50), open()] {
+    expect monitor.see(frame, 60) == :stop(:near(1, 100))
   }
 }
+
+test "a repeat of a clock fault leaves it in place, even if the repeat is rejected" {
+  var monitor = going()
+  expect monitor.see(open(), 29) == :stop(:clock)
+  expect monitor.see(each(open(), cut()), 29) == :stop(:clock)
+  expect monitor.verdict(30) == :stop(:clock)
+  expect monitor.see_at_each(open(), [30, 31, 32]) == [stop_holding, stop_holding, :go]
+}
+
+// --- Setups at the extremes.
 
 test "a bad setup gives no monitor, and the tightest good one eases at once" {
   expect Monitor.new(Setup { ..usual, count: 0 }) fails :count_under_one
@@ -283,27 +387,6 @@ test "limits that the scanner can't reach are accepted, and it never eases past 
   for time in 3..=100 { expect monitor.see(open(), time) == verdict }
 }
 
-test "a dead scanner stays late if a 16-bit clock is widened as README.md says" {
-  monitor = going()
-  var now = 131, previous: u16 = 131
-  for _ in 0..3 * 65_536 {
-    expect monitor.verdict(now) == :stop(:late)
-    reading = previous +% 1
-    now += Int(reading -% previous)
-    previous = reading
-  }
-}
-
-test "times can be as far apart as two Ints can" {
-  (least, most) = (Int.min_value(), Int.max_value())
-  var monitor = Monitor.new(Setup { ..usual, count: 2, timeout: most })
-  expect monitor.see_at_each(open(), [least, -1]) == [stop_holding, :go]
-  expect monitor.verdict(most - 1) == :go
-  expect monitor.verdict(most) == :stop(:late)
-  expect monitor.see_at_each(open(), [most, least]) == [stop_holding, :stop(:clock)]
-  expect monitor.verdict(most) == :stop(:late)
-}
-
 test "the largest frames, with a count of 1,000" {
   var monitor = Monitor.new(Setup {
     ends: List.filled_by(255, sector => 257 * (sector + 1)),
@@ -322,63 +405,4 @@ test "the largest frames, with a count of 1,000" {
   frame.store_le16(frame.size - 2, infinite)
   expect monitor.see_at_each(frame, [1000, 1001])
     == List.filled(2, Verdict.stop(:blind(254, 65_534)))
-}
-
-test "of several frames at one time that call for stop, the first gives the reason" {
-  (frames, reason) = each(
-    ([cut(), cut(), cut()], too_short),
-    ([cut(), ahead(499), blind()], too_short),
-    ([blind(), ahead(499), cut()], Reason.blind(1, 2)),
-  )
-
-  var monitor = going()
-  for frame in frames { expect monitor.see(frame, 40) == :stop(reason) }
-  expect monitor.see_at_each(open(), [50, 60, 70]) == [stop_holding, stop_holding, :go]
-}
-
-test "a copy that comes after a newer frame is a clock fault" {
-  var monitor = going()
-  expect monitor.see_at_each(open(), [40, 50, 40]) == [:go, :go, :stop(:clock)]
-  expect monitor.see_at_each(open(), [60, 70, 80]) == [stop_holding, stop_holding, :go]
-}
-
-test "a repeat that's given after a late question still counts at its own time" {
-  var monitor = going()
-  expect monitor.verdict(131) == :stop(:late)
-  monitor.observe(ahead(499), 30)
-  expect monitor.verdict(131) == :stop(:late)
-  expect monitor.verdict(130) == :stop(:near(1, 499))
-}
-
-test "with a count of 1, each stricter repeat takes back more of an easing" {
-  var monitor = Monitor.new(Setup { ..usual, count: 1 })
-  expect monitor.see_at_each(open(), [10, 20, 30]) == [:go, :go, :go]
-  expect monitor.see(ahead(499), 40) == :stop(:near(1, 499))
-  expect monitor.see(open(), 50) == :go
-  expect monitor.see(ahead(1550), 50) == :slow(:holding)
-  expect monitor.see(ahead(1000), 50) == :slow(:near(1, 1000))
-  expect monitor.see(ahead(550), 50) == stop_holding
-  expect monitor.see(open(), 51) == :go
-}
-
-test "after a late gap, even slow takes the whole count" {
-  near = Verdict.slow(:near(1, 1000))
-  var late = going(), just_in_time = going()
-  expect late.see_at_each(ahead(1000), [131, 141, 151]) == [stop_holding, stop_holding, near]
-  expect just_in_time.see_at_each(ahead(1000), [130, 141, 151]) == [near, near, near]
-}
-
-test "two frames that are joined into one are rejected, as they are by plain decoding" {
-  joined = open() + open()
-  var monitor = going()
-  expect monitor.see(joined, 40) == :stop(:rejected(:wrong_size(21, 42)))
-  expect decode(joined) fails :wrong_size(21, 42)
-}
-
-test "times can be negative" {
-  var monitor = Monitor.new(usual)
-  expect monitor.see_at_each(open(), [-30, -20, -10]) == [stop_holding, stop_holding, :go]
-  expect monitor.verdict(90) == :go
-  expect monitor.verdict(91) == :stop(:late)
-  expect monitor.verdict(-11) == :stop(:clock)
 }
