@@ -217,7 +217,7 @@ The proofs assume the claims of Stet's standard library. None rests on a check a
 ## What's only tested
 - The proofs work out a range's value from its bits by their own formula. That it agrees with
   `half`'s floats, to the millimeter, is tested on all 65,536 bit patterns.
-- That the work grows no faster than the number of beams and sectors. test/work.sh tries frames of
+- That the work grows no faster than the number of beams and sectors. test/decode_work.sh tries frames of
   several shapes, with several patterns of ranges and with each kind of fault.
 - That the monitor's work grows no faster either, and not at all with the count
   (test/monitor_work.sh).
