@@ -1,11 +1,23 @@
 # scanframe
-Decodes a safety scanner's frames of 16-bit float ranges into the minimum distance in each sector,
-in whole millimeters. It always rounds toward closer, and a beam that's NaN, infinite or dropped
-counts as zero. Its monitor turns those frames into a verdict of stop, slow or go. Neither decoding
-nor using a monitor touches the heap, so both can run in a control loop.
+This package tells a mobile robot whether to stop, slow or go. It reads a safety scanner's frames,
+which hold a 16-bit float range for each beam, and group the beams into sectors.
 
-## Using it
-Add this folder to your project with `stet add DIR robot/scanframe`.
+It *decodes* a frame into the minimum distance in each sector, in whole millimeters. It always
+rounds toward closer, and a beam that's NaN, infinite or dropped counts as zero. Its *monitor*
+compares those distances with your limits, and gives a *verdict* of stop, slow or go. Neither
+decoding nor using a monitor touches the heap, so both can run in a control loop.
+
+## A first program
+In an empty folder, make a project and add this package. Put the path of the package's folder in
+place of `DIR`.
+
+```sh
+stet new . tool empty
+stet add DIR robot/scanframe
+```
+
+Replace src/main.stet with this program. `cycle` is the control loop's body, for you to copy, and
+`main` stands in for a scanner that sends two clear frames and then goes quiet.
 
 ```stet
 import robot/scanframe { Monitor, Setup, Verdict }
@@ -39,24 +51,82 @@ fn cycle(edit monitor: Monitor, waiting: [Arrival], now: Int) -> Verdict {
 // Two sectors. One has a beam of 1 m, and the other has beams of 3 m and 2 m.
 const sample: List<u8> = [3, 0, 2, 1, 0, 3, 0, 0x00, 0x3c, 0x00, 0x42, 0x00, 0x40]
 
-test "the robot goes after two clear frames, and stops when they stop coming" {
+fn main() {
   var monitor = Monitor.new(setup)
   (first, second) = (Arrival { frame: sample, time: 10 }, Arrival { frame: sample, time: 20 })
-  expect cycle(edit monitor, [first, first], 15) == :stop(:holding)  // These count as one.
-  expect cycle(edit monitor, [second], 25) == :go
-  expect cycle(edit monitor, [], 121) == :stop(:late)
+  Console.print("15 ms: {cycle(edit monitor, [first, first], 15)}")  // These count as one.
+  Console.print("25 ms: {cycle(edit monitor, [second], 25)}")
+  Console.print("121 ms: {cycle(edit monitor, [], 121)}")
 }
 ```
 
-examples/robot.stet is a whole control loop, which prints each verdict:
+Then run it.
 
-    stet build examples/robot.stet -o tmp/robot && tmp/robot
+```sh
+stet run
+```
 
-**Damaged or replayed frames are the link's job.** A frame has no checksum or sequence number, so an
-old one looks like any other, and one flipped bit can turn 0.25 m into 16 km. Each range is taken as
-exact, so the scanner has to round toward closer, as the demo's does.
+The robot waits for its second clear frame, goes, and stops when that frame is over 100 ms old.
 
-## The monitor
+```text
+15 ms: stop: holding until enough frames are clear
+25 ms: go
+121 ms: stop: the next frame is late
+```
+
+The `claim` lines never run. They're promises about `cycle`, which `stet prove` checks. For a longer
+drive toward a wall, run `stet run examples/robot.stet` in this package's folder. Before you drive a
+real robot, read "What you have to get right".
+
+## How a verdict is reached
+You give the monitor each frame and its time with `observe`, and ask for the `verdict`. From
+strictest to loosest the verdict is stop, slow or go. It gets stricter at once, but it only *eases*,
+or gets looser, once the way has been clear for a while. The limits, the margin, the count and the
+timeout in these rules come from your `Setup`.
+
+### The seven rules
+1. A frame's *call* is stop if any sector's distance is under its stop limit, else slow if any is
+   under its slow limit, else go. Its *cautious call* is the same, with the margin added to every
+   limit.
+2. Both calls are stop if the frame is rejected, has other sector ends than expected, or is timed
+   earlier than the frame before it. Later times are still measured from such a frame.
+3. Frames in a row that share a time make one *batch*, so a batch is usually a single frame. Each
+   frame after its first is a *repeat*, and there may be any number. A batch's call is the strictest
+   of its frames' calls, and its cautious call is the strictest of their cautious calls.
+4. If a batch's call is stricter than the verdict before that batch, it becomes the verdict at once.
+5. Otherwise, the verdict eases to the strictest cautious call of the last *count* batches, if
+   that's looser. With fewer batches than that, it doesn't ease.
+6. The verdict starts as stop. It's stop when asked for more than the timeout after the latest
+   frame, or before that frame's time. Asking changes nothing, so a late stop isn't remembered.
+7. A frame that comes more than the timeout after the one before starts the monitor afresh, as if
+   it were the monitor's first.
+
+After each frame, the verdict is what its batch, so far, would have given. So a repeat can take back
+an easing that was given at its own time, and a repeat that's a true copy changes nothing. Only the
+time makes a repeat, so a copy that's timed a millisecond later starts another batch.
+
+### The reason
+Stop and slow hold the first `Reason` that applies, which you can match on or print, and `pace()`
+gives a verdict without its reason. Sectors and beams are numbered from 0, within the frame. In the
+latest batch, the first frame that calls for the verdict gives the reason, and counts in this table
+as the latest frame.
+
+| Reason | When |
+|-|-|
+| `no_frame_yet` | The monitor hasn't been given a frame |
+| `late` | The latest frame is more than the timeout old |
+| `clock` | The question is timed before the latest frame, or that frame earlier than the one before |
+| `rejected(rejection)` | The latest frame was rejected |
+| `other_layout` | The latest frame has other sector ends |
+| `blind(sector, beam)` | The lowest sector that calls for this verdict has a NaN, infinite or dropped beam, and this is its first |
+| `near(sector, distance)` | That sector has no such beam |
+| `holding` | Every frame in the latest batch calls for something looser |
+
+## What you have to get right
+The monitor only knows the setup, the bytes and the times that you give it. No proof covers whether
+those are true of your robot.
+
+### The setup
 Call `Monitor.new` once, before the loop, since the monitor keeps its setup's lists on the heap. It
 fails with a `Refusal` that says what's wrong if no well-formed frame has those ends, the limits
 don't match the sectors in number, a stop limit is under 1, a slow limit is under its stop limit,
@@ -72,11 +142,14 @@ scanner:
   only a slow limit is too far. If a limit is out of reach even without the margin, clear frames can
   give `near` instead.
 
-Give `observe` each frame's bytes, with **the time that it arrived** by your own clock, and ask for
-the `verdict` at the present time. The monitor only knows a frame's age by the time that you give.
-If you time a frame when it's taken from the queue, then after a stall an old frame looks fresh, and
-can give go. Copies of one frame should still share a time, so give each the time that the first one
-arrived. Drop a copy that comes after a newer frame, since its time would give stop, `clock`.
+### The clock
+**Give each frame the time that it arrived** by your own clock, and ask at the present time. If you
+time a frame when it's taken from the queue, then after a stall an old frame looks fresh, and can
+give go.
+
+**Give any waiting frames before asking,** or you may get a late stop that they then undo. Read the
+present time after you've taken them from the queue, since a question that's timed before the latest
+frame gets stop.
 
 **Your clock must never stick, wrap or be set back.** The times alone can't show that, so a dead
 scanner can give go: for as long as the clock sticks, or each time that it comes back to the latest
@@ -84,51 +157,22 @@ frame's time. Widen a narrow counter, such as 16 or 32 bits of milliseconds, bef
 an Int, read the counter more often than it wraps, and each time add the wrapping difference from
 the reading before, as in `now += Int(reading -% previous)`.
 
-**Give any waiting frames before asking,** or you may get a late stop that they then undo. Read the
-present time after you've taken them from the queue, since a question that's timed before the latest
-frame gets stop. Asking changes nothing, so a late stop isn't remembered. From strictest to loosest
-the verdict is stop, slow or go, and `pace()` gives that without the reason.
+### The scanner and the link
+**The scanner has to round toward closer,** as the demo's does. Each range is taken as exact, so a
+scanner that rounds up isn't noticed.
 
-1. A frame calls for stop if any sector's distance is under its stop limit, else slow if any is
-   under its slow limit, else go. Its *cautious call* is the same, with the margin added to every
-   limit.
-2. Both calls are stop if the frame is rejected, has other sector ends than expected, or is timed
-   earlier than the frame before it. Later times are still measured from such a frame.
-3. A call stricter than the verdict becomes the verdict at once.
-4. Otherwise, the verdict eases to the strictest cautious call of the last *count* frames, if that's
-   looser. With fewer frames than that, it doesn't ease.
-5. The verdict starts as stop. It's stop when asked for more than the timeout after the latest
-   frame, or before that frame's time.
-6. A frame that comes more than the timeout after the one before finds the monitor as new, and
-   counts as its first.
-7. A frame that's timed exactly the same as the one before is a *repeat*, and any number may follow
-   a frame. Frames in a row that share a time count as one frame. Its call is the strictest of their
-   calls, and its cautious call the strictest of their cautious calls. After each of them, the
-   verdict is what that one frame, so far, would have given. So a repeat can take back an easing
-   that was given at its own time.
+**Damaged or replayed frames are the link's job.** A frame has no checksum or sequence number, so an
+old one looks like any other, and one flipped bit can turn 0.25 m into 16 km. If a damaged sector
+end leaves the frame well formed, a monitor notices it, but `decode` doesn't.
 
-So if your link delivers a frame twice in a row, and both copies have the same time, the second
-changes nothing. Only the time makes a repeat, and a copy that's timed a millisecond later is a new
-frame. A repeat that shows an obstacle or is rejected starts the count again, so a cable that
-delivers damaged copies keeps the robot stopped.
-
-Stop and slow hold the first `Reason` that applies, which you can match on or print. Sectors and
-beams are numbered from 0, within the frame. Of the frames that share the latest time, the first
-that calls for the verdict gives the reason, and counts here as the latest frame.
-
-| Reason | When |
-|-|-|
-| `no_frame_yet` | The monitor hasn't been given a frame |
-| `late` | The latest frame is more than the timeout old |
-| `clock` | The question is timed before the latest frame, or that frame earlier than the one before |
-| `rejected(rejection)` | The latest frame was rejected |
-| `other_layout` | The latest frame has other sector ends |
-| `blind(sector, beam)` | The lowest sector that calls for this verdict has a NaN, infinite or dropped beam, and this is its first |
-| `near(sector, distance)` | That sector has no such beam |
-| `holding` | Every frame at the latest time calls for something looser |
+**Copies of one frame should share a time,** so give each the time that the first one arrived. Drop
+a copy that comes after a newer frame, since its time would give stop, `clock`. A repeat that shows
+an obstacle or is rejected starts the count again, so a cable that delivers damaged copies keeps the
+robot stopped.
 
 ## Plain decoding
-`decode` needs no setup, and accepts any layout of sectors.
+`decode` needs no setup, and accepts any layout of sectors. You can add the following code to the
+program above, and check its two `expect` lines with `stet test`.
 
 ```stet
 fn may_drive(frame: [u8]) -> Bool {
@@ -162,75 +206,84 @@ The first sector starts at beam 0, and each of the others where the one before i
 well formed if it has at least one sector, every sector has at least one beam, the last sector ends
 at the number of beams, and its length is exactly what the table gives.
 
-## What's proved
-For any bytes that `decode` is given:
-- It accepts every well-formed frame, with one distance for each sector, and rejects all others.
-- A `Rejection` names a fault that the frame really has, with the right numbers. If there are
-  several, it names the first of these: the header's size, its sectors in order, its beam count,
-  and the frame's length.
-- A sector's distance is no greater than the exact range of any of its beams, and is less than a
-  millimeter short of the nearest. A NaN, infinite or dropped beam makes it zero.
-- So for any limit in whole millimeters, a sector's distance reaches it exactly when all of that
-  sector's beams do. Neither rounding nor another sector's beams can change that answer.
-- No beam is left out: whatever a beam sees, some sector reports something at least as close.
-- Decoding two beams at a time gives the same minimum as decoding one at a time. So does decoding 8
-  or 16 at a time, which is what it does in sectors that are wide enough.
-- It never panics or loops forever, and nor does reading the distances.
-- Neither decoding nor reading the distances allocates or frees.
+Any other frame is rejected. If it has several faults, the `Rejection` names the first of these: the
+header's size, its sectors in order, its beam count, and the frame's length.
 
-For a monitor, with any setup, bytes and times:
+## What's proved
+The parentheses name the functions that have the claims behind each line.
+
+These hold for any bytes that `decode` is given:
+- It accepts every well-formed frame, with one distance for each sector, and rejects all others. A
+  `Rejection` names the first fault that the frame has, with the right numbers (`decode` in
+  scanframe.stet).
+- A sector's distance is no greater than the exact range of any of its beams, and is less than a
+  millimeter short of the nearest (`decode`). A NaN, infinite or dropped beam makes it zero
+  (`a_blind_beam_zeroes_its_sector` in proved/decoding.stet).
+- So for any limit in whole millimeters, a sector's distance reaches it exactly when all of that
+  sector's beams do. Neither rounding nor another sector's beams can change that answer
+  (`a_sector_is_clear_when_its_beams_are` in proved/decoding.stet).
+- No beam is left out: whatever a beam sees, some sector reports something at least as close
+  (`no_obstacle_is_missed` and `a_blind_beam_is_never_clear` in proved/decoding.stet).
+- Decoding two beams at a time gives the same minimum as decoding one at a time. So does decoding 8
+  or 16 at a time, which is what it does in sectors that are wide enough (`two_at_a_time` and
+  `many_at_a_time` in nearest.stet).
+- Decoding and reading the distances never allocate, free, panic or loop forever (`decode` and
+  `Distances.millimeters` in scanframe.stet).
+
+These hold for a monitor, with any setup, bytes and times:
 - A setup is accepted exactly when it has 1 to 255 ends that rise from at least 1 to at most 65,535,
-  and none of the other faults listed under "The monitor". A `Refusal` names a fault that the setup
-  really has.
-- The verdict follows the seven rules under "The monitor", and its reason is the first that applies,
-  with the right numbers. It's never `holding` if a frame at the latest time calls for the verdict.
+  and none of the other faults listed under "The setup". A `Refusal` names a fault that the setup
+  really has (`Monitor.new` in monitor.stet).
+- The verdict follows the seven rules, and its reason is the first that applies, with the right
+  numbers (`Monitor.observe` and `Monitor.verdict` in monitor.stet).
+- The reason is never `holding` if a frame in the latest batch calls for the verdict
+  (`Monitor.verdict`, and `holding_hides_nothing` in proved/repeats.stet).
 - The verdict is stop unless the latest frame is fresh, well formed and of the expected layout. It's
   never slow or go if one of that frame's beams is blind or under its stop limit, and never go if
-  one is under its slow limit. That holds even if the frame is a repeat.
-- If no frame is timed earlier than the one before, the verdict eases when every frame at the last
-  *count* times, repeats included and with no late gap, allows it by the margin, and never sooner.
-- Once all the frames that share a time have been given, the order that they came in makes no
-  difference to stop, slow or go, then or later. It can change the reason.
+  one is under its slow limit. That holds even if the frame is a repeat (`it_only_moves_with_room`
+  in proved/moving.stet).
+- If no frame is timed earlier than the one before, the verdict eases when every frame in the last
+  *count* batches, with no late gap, allows it by the margin, and never sooner (`it_eases_on_time`
+  in proved/moving.stet).
+- Once all of a batch's frames have been given, the order that they came in makes no difference to
+  stop, slow or go, then or later. It can change the reason (`order_makes_no_difference` in
+  proved/repeats.stet).
 - Giving the same frame again at the same time changes no verdict or reason, then or later, provided
-  that no frame with another time came in between.
+  that no frame with another time came in between (`a_copy_changes_nothing` in proved/repeats.stet).
 - Whatever a repeat's bytes, and whatever frames follow, the verdict is never looser than it would
-  have been without that repeat.
-- Giving a frame and asking never allocate, free, panic or loop forever.
+  have been without that repeat (`a_repeat_never_eases_it_sooner` in proved/repeats.stet).
+- Giving a frame and asking never allocate, free, panic or loop forever (`Monitor.observe` and
+  `Monitor.verdict` in monitor.stet).
 
-What the proofs don't cover:
-- **Your clock.** A frame is fresh or late only by the times that you give. If your clock sticks,
-  wraps or is set back, it can be go even though the scanner has gone quiet. A frame that waited in
-  a queue is as fresh as the time that you give it.
-- **The scanner and the link.** Each range is taken as exact, so a scanner that rounds up isn't
-  noticed. Nor is an old frame or a damaged range. If a damaged sector end leaves the frame well
-  formed, a monitor notices it, but `decode` doesn't.
+The proofs assume the claims of Stet's standard library. None rests on a check at run time. Besides
+"What you have to get right", they leave out these things:
 - **Your controller.** The proofs end at `millimeters()` or the verdict, and use of the heap is
   checked for this package, not for a program that imports it. To check yours, put
   `claim never allocates` and `claim never frees` on its control loop, as the examples above do.
   test/importer.sh checks those in a project of their own. Printing a `Rejection` or a `Verdict`
   does allocate.
-- **The heap in a JavaScript build,** where its use isn't checked.
-- **How long a call takes.**
-
-The proofs assume the claims of Stet's standard library. None rests on a check at run time.
+- **The heap in a JavaScript build.** Its use isn't checked there.
+- **Time.** Nothing is proved about how long a call takes.
 
 ## What's only tested
-- The proofs work out a range's value from its bits by their own formula. That it agrees with
-  `half`'s floats, to the millimeter, is tested on all 65,536 bit patterns.
-- That the work grows no faster than the number of beams and sectors. test/decode_work.sh tries frames of
-  several shapes, with several patterns of ranges and with each kind of fault.
-- That the monitor's work grows no faster either, and not at all with the count
-  (test/monitor_work.sh).
-- Which fault a `Refusal` names when a setup has several.
-- That a `Distances` can be kept after the frame's buffer is reused.
-- The text that a `Rejection`, a `Refusal` or a `Verdict` prints.
-- That the demo controller picks the right speed, and stops for a blind beam or a rejected frame,
-  and that its scanner rounds toward closer.
+- The proofs work out a range's value from its bits by their own formula. A test on all 65,536 bit
+  patterns checks that it agrees with `half`'s floats, to the millimeter.
+- Decoding's work grows no faster than the number of beams and sectors. test/decode_work.sh tries
+  frames of several shapes, with several patterns of ranges and with each kind of fault.
+- The monitor's work grows no faster either, and not at all with the count (test/monitor_work.sh).
+- Tests check which fault a `Refusal` names when a setup has several.
+- A `Distances` can be kept after the frame's buffer is reused.
+- Tests check the text that a `Rejection`, a `Refusal` or a `Verdict` prints.
+- The demo controller picks the right speed, and stops for a blind beam or a rejected frame, and its
+  scanner rounds toward closer.
 - The proofs are about the source. test/optimized.sh tests the optimized machine code, on every bit
   pattern and on the largest frames, but only for the processor that it's run on.
 
+To check all of this, run `stet prove --thorough` and then `stet test --thorough --scripts` in this
+package's folder.
+
 ## Speed
-On one core of a 2.1 GHz Xeon with AVX2, from bench/speed.stet:
+These times are from bench/speed.stet, on one core of a 2.1 GHz Xeon with AVX2.
 
 | Sectors | Beams in each | To decode a frame | To give it to a monitor, and ask |
 |-:|-:|-:|-:|

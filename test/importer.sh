@@ -1,6 +1,7 @@
 #!/bin/sh
-# The heap claims are checked for this package's own code, and not for a program that imports it.
-# This adds the package to a new project, and proves and tests README.md's examples there.
+# Follows README.md from an empty folder, and checks that its program prints what it shows. Then it
+# proves and tests README.md's examples there, since the heap claims are checked for this package's
+# own code, and not for a program that imports it.
 set -eu
 
 package=$PWD
@@ -8,13 +9,27 @@ project=$(mktemp -d)
 trap 'rm -rf "$project"' EXIT
 cd "$project"
 
-stet new . package empty --name controller
-stet add "$package" robot/scanframe
-sed -n '/^```stet$/,/^```$/{/^```/!p;}' "$package/README.md" > controller.stet
-grep -q 'claim never allocates' controller.stet
-grep -q 'claim never frees' controller.stet
+# Prints one of README.md's blocks of code. `block sh 2` is the second that's marked sh.
+block() {
+  awk -v fence="\`\`\`$1" -v wanted="$2" '
+    $0 == "```" { is_inside = 0 }
+    is_inside { print }
+    $0 == fence && ++seen == wanted { is_inside = 1 }
+  ' "$package/README.md"
+}
 
-cat > controller.tests <<'END'
+eval "$(block sh 1 | sed 's/DIR/"$package"/')"
+block stet 1 > src/main.stet
+printed=$(eval "$(block sh 2)")
+echo "$printed"
+[ -n "$printed" ]
+[ "$printed" = "$(block text 1)" ]
+
+block stet 2 >> src/main.stet
+grep -q 'claim never allocates' src/main.stet
+grep -q 'claim never frees' src/main.stet
+
+cat > src/main.tests <<'END'
 const usual = Setup {
   ends: [2, 4, 6],
   stop_limits: [300, 500, 300],
@@ -45,5 +60,5 @@ test "a frame that has waited past the timeout is late" {
 }
 END
 
-stet prove controller.stet
-stet test controller.stet
+stet prove src/main.stet
+stet test src/main.stet
